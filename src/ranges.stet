@@ -1,0 +1,18 @@
+import big { Integer }
+
+// The integers from low to high, including both.
+pub data Range { low: Integer, high: Integer }
+
+pub spec fn Range.covers(self, x: Int) -> Bool { @low.value() <= x <= @high.value() }
+
+pub fn Range.has(self, x: Integer) -> Bool {
+  claim result == @covers(x.value())
+
+  @low.compare(x) <= 0 and x.compare(@high) <= 0
+}
+
+pub fn Range.is_empty(self) -> Bool {
+  claim result == (@low.value() > @high.value())
+
+  @low.compare(@high) > 0
+}
