@@ -1,0 +1,3 @@
+module nodiv
+
+go 1.22

@@ -1,0 +1,9 @@
+// Asks Go for the inputs at which a line's error matters most. corners.go answers the port.
+import ../ranges { Range }
+import ../staircase { Line, Staircase }
+
+pub port Corners {
+  // Proposes the staircase that a line makes over a range that isn't empty. Nothing is proved about
+  // the Go code, so the caller has to check it.
+  locate(line: Line, range: Range) readonly -> Staircase
+}
