@@ -1,7 +1,9 @@
-// Short ways for tests to write small numbers, ranges and lines.
+// Short ways for tests to write small numbers, ranges, lines and recipes.
 import big { Integer }
 import ./ranges { Range }
+import ./recipe { Recipe }
 import ./staircase { Line }
+import ./words { IntegerType }
 
 pub fn number(n: Int) -> Integer { Integer.from_int(n) }
 
@@ -9,4 +11,18 @@ pub fn between(low: Int, high: Int) -> Range { Range { low: number(low), high: n
 
 pub fn line_of(slope: Int, offset: Int, divisor: Int) -> Line {
   Line { slope: number(slope), offset: number(offset), divisor: number(divisor) }
+}
+
+// Just a multiplication and a shift, on unsigned inputs.
+pub fn plain_recipe(bits: Int, product_words: Int, multiplier: Int, shift: Int) -> Recipe {
+  Recipe {
+    word: IntegerType { bits },
+    product_words,
+    multiplier: number(multiplier),
+    shift,
+    addend: number(0),
+    negative_addend: number(0),
+    whole: number(0),
+    tie: number(0),
+  }
 }

@@ -25,6 +25,11 @@ pub spec fn Line.at(self, x: Int) -> Int {
   (@slope.value() * x + @offset.value()).floor_div(@divisor.value())
 }
 
+pub proof fn Line.gives_one_answer(self, x: Int, y: Int) {
+  require @gives(x, y)
+  claim @at(x) == y
+}
+
 pub fn Line.divide(self, x: Integer) -> big.Division {
   claim result.quotient.value() == @at(x.value())
   claim result.remainder.value() == @excess(x.value(), @at(x.value()))
