@@ -92,12 +92,11 @@ fn rounding_offset(scaling: Scaling, is_negative: Bool) -> Integer {
 pub fn Formula.of_scaling(scaling: Scaling, is_negative: Bool) -> Formula {
   claim result.is_regular()
 
-  has_ties = scaling.rounding == :half_even and not scaling.denominator.magnitude.is_odd()
   offset = rounding_offset(scaling, is_negative)
   prove power(2, 1) == 2
   Formula {
     line: Line { slope: scaling.numerator, offset, divisor: scaling.denominator },
-    tie: Integer.from_int(if has_ties { 1 } else { 0 }),
+    tie: Integer.from_int(if scaling.has_even_ties() { 1 } else { 0 }),
   }
 }
 

@@ -1,8 +1,10 @@
-// Short ways for tests to write small numbers, ranges, lines and recipes.
+// Short ways for tests to write small numbers, ranges, lines, recipes and problems.
 import big { Integer }
 import ./ranges { Range }
 import ./recipe { Recipe }
+import ./scaling { Rounding, Scaling }
 import ./staircase { Line }
+import ./survey { Problem }
 import ./words { IntegerType }
 
 pub fn number(n: Int) -> Integer { Integer.from_int(n) }
@@ -25,4 +27,15 @@ pub fn plain_recipe(bits: Int, product_words: Int, multiplier: Int, shift: Int) 
     whole: number(0),
     tie: number(0),
   }
+}
+
+pub fn problem_of(
+  numerator: Int,
+  denominator: Int,
+  rounding: Rounding,
+  low: Int,
+  high: Int,
+) -> Problem {
+  scaling = Scaling { numerator: number(numerator), denominator: number(denominator), rounding }
+  Problem { scaling, range: between(low, high) }
 }

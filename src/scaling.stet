@@ -34,3 +34,8 @@ pub proof fn Scaling.answer_is_unique(self, x: Int, first: Int, second: Int) {
   require @is_answer(x, first), @is_answer(x, second)
   claim first == second
 }
+
+// Whether an answer may depend on which neighbor is even. An odd denominator gives no ties.
+pub fn Scaling.has_even_ties(self) -> Bool {
+  @rounding == :half_even and not @denominator.magnitude.is_odd()
+}

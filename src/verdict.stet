@@ -1,0 +1,120 @@
+// Decides whether a recipe solves a problem. Go only points at the inputs that matter. All that it
+// says is checked here, and only this module can make an Accepted or a Counterexample.
+part proofs/verdict
+
+import big { Integer }
+import ./formula { Formula, Share }
+import ./recipe { Misfit, Recipe, Value }
+import ./scaling { Scaling }
+import ./staircase
+import ./survey { Problem, Section, Track }
+
+// For this input, nothing overflows, and the output is the exactly rounded answer.
+pub spec fn is_right(recipe: Recipe, scaling: Scaling, x: Int) -> Bool {
+  recipe.all_fit(x) and scaling.is_answer(x, recipe.value_at(:output, x))
+}
+
+pub type Accepted {
+  pub readonly problem: Problem,
+  pub readonly recipe: Recipe,
+  pub readonly sections: List<Section>,
+}
+  // An accepted recipe gives the exactly rounded answer throughout the range, with no overflow.
+  claim every x in @problem.range.low.value()..=@problem.range.high.value() {
+    is_right(@recipe, @problem.scaling, x)
+  }
+  // Its constants and its shift fit the machine.
+  claim @recipe.misfit() is none
+
+// `overflow` is the first value that doesn't fit. If they all fit, the answer is wrong.
+pub type Counterexample {
+  pub readonly scaling: Scaling,
+  pub readonly recipe: Recipe,
+  pub readonly input: Integer,
+  pub readonly overflow: Value?,
+}
+  // A counterexample really fails, and in the way that it says.
+  claim not is_right(@recipe, @scaling, @input.value())
+  claim if @overflow is some(value) {
+    not @recipe.fits(value, @input.value())
+  } else {
+    @recipe.all_fit(@input.value())
+  }
+
+fn Counterexample.at(x: Integer, scaling: Scaling, recipe: Recipe) -> Counterexample? {
+  claim (result is none) == is_right(recipe, scaling, x.value())
+  claim if result is some(found) {
+    found.input == x and found.scaling == scaling and found.recipe == recipe
+  }
+
+  overflow = recipe.first_overflow(x)
+  output = recipe.compute(:output, x)
+  answer = scaling.answer(x)
+  if overflow is none and output.compare(answer) == 0 { return none }
+
+  prove if scaling.is_answer(x.value(), output.value()) { output.value() == answer.value() } by {
+    scaling.answer_is_unique(x.value(), output.value(), answer.value())
+  }
+
+  Counterexample { scaling, recipe, input: x, overflow }
+}
+
+pub type Verdict =
+  | accepted(Accepted)
+  | refuted(Counterexample)
+  | misfit(Misfit)
+  | undecided  // Go's corners were wrong, and showed no failure either.
+
+pub fn judge(problem: Problem, recipe: Recipe) -> Verdict {
+  // The verdict is about what was asked, and a counterexample is in the range.
+  claim if result is :accepted(found) { found.problem == problem and found.recipe == recipe }
+  claim if result is :refuted(found) {
+    found.scaling == problem.scaling
+      and found.recipe == recipe
+      and problem.range.covers(found.input.value())
+  }
+
+  if recipe.misfit() is some(misfit) { return :misfit(misfit) }
+
+  sections = problem.survey(has_ties(problem.scaling, recipe))
+  for x in problem.decisive_inputs(sections) {
+    if problem.range.has(x) and Counterexample.at(x, problem.scaling, recipe) is some(found) {
+      return :refuted(found)
+    }
+  }
+
+  accepted = Accepted.checked(problem, recipe, sections) else return :undecided
+  :accepted(accepted)
+}
+
+fn has_ties(scaling: Scaling, recipe: Recipe) -> Bool {
+  scaling.has_even_ties() or not recipe.tie.is_zero()
+}
+
+// Whether the section's corners are real, and both lines pass through them.
+fn settles(section: Section, problem: Problem, recipe: Recipe) -> Bool {
+  section.staircase.spans(section.track.magnitudes(problem.range))
+    and section.staircase.meets(section.track.exact_line(problem.scaling))
+    and section.staircase.meets(section.track.recipe_line(recipe))
+}
+
+fn Accepted.checked(problem: Problem, recipe: Recipe, sections: [Section]) -> Accepted? {
+  require recipe.misfit() is none
+  claim if result is some(found) { found.problem == problem and found.recipe == recipe }
+
+  needed = survey.tracks(problem.range, has_ties(problem.scaling, recipe))
+  is_proof = needed.all(track => sections.any(section => section.track == track))
+    and sections.all(section => settles(section, problem, recipe))
+    and recipe.first_overflow(problem.range.low) is none
+    and recipe.first_overflow(problem.range.high) is none
+  if not is_proof { return none }
+
+  prove every x in problem.range.low.value()..=problem.range.high.value() {
+    is_right(recipe, problem.scaling, x)
+  } by {
+    ends_decide_overflow(recipe, problem.range.low.value(), problem.range.high.value(), x)
+    sections_decide_answer(problem, recipe, sections, x)
+  }
+
+  Accepted { problem, recipe, sections }
+}

@@ -1,0 +1,83 @@
+import random
+import ./corners/corners { Corners }
+import ./helpers { between, line_of, number, plain_recipe, problem_of }
+import ./model
+import ./scaling { Rounding }
+import ./staircase { Staircase }
+import ./words { IntegerType }
+
+test "205 >> 11 divides by ten as far as 1028" {
+  recipe = plain_recipe(32, 1, 205, 11)
+  expect judge(problem_of(1, 10, :floor, 0, 1028), recipe) is :accepted(_)
+  expect judge(problem_of(1, 10, :floor, 0, 1029), recipe) is :refuted(found)
+    and found.input == number(1029)
+    and found.overflow is none
+}
+
+test "right answers aren't enough if the product overflows" {
+  recipe = plain_recipe(16, 1, 205, 11)
+  expect judge(problem_of(1, 10, :floor, 0, 319), recipe) is :accepted(_)
+  expect judge(problem_of(1, 10, :floor, 0, 320), recipe) is :refuted(found)
+    and found.overflow == :product
+}
+
+// Constants near the ideal ones, so that many are right and many only just wrong.
+fn near_miss(edit rng: random.Rng, numerator: Int, denominator: Int) -> Recipe {
+  shift = rng.below(8)
+  whole = rng.below(numerator / denominator + 1)
+  multiplier = ((numerator - whole * denominator) << shift) / denominator + rng.below(2)
+  Recipe {
+    word: IntegerType { bits: 9, is_signed: rng.below(4) > 0 },
+    product_words: 1 + rng.below(2),
+    multiplier: number(multiplier),
+    shift,
+    addend: number(rng.below(1 << shift)),
+    negative_addend: number(rng.below(1 << shift)),
+    whole: number(whole),
+    tie: number(if rng.below(3) == 0 { rng.below(1 << shift) / denominator } else { 0 }),
+  }
+}
+
+test "the verdict is the one that trying every input gives" {
+  rounding = each(Rounding.all)
+  var rng = random.new(1), accepted = 0, refuted = 0
+  for _ in 0..3000 {
+    denominator = 1 + rng.below(12)
+    numerator = rng.below(3 * denominator)
+    low = rng.below(60) - 30
+    problem = problem_of(numerator, denominator, rounding, low, low + rng.below(40))
+    recipe = near_miss(edit rng, numerator, denominator)
+    failures = model.failures(problem, recipe)
+    verdict = judge(problem, recipe)
+    if failures.is_empty() {
+      expect verdict is :accepted(_)
+      accepted += 1
+    } else {
+      expect verdict is :refuted(found) and failures.has(model.small(found.input))
+      refuted += 1
+    }
+  }
+
+  expect accepted > 200 and refuted > 200
+}
+
+test "corners that hide a failure don't get a recipe accepted" {
+  // These leave out 1029, which is the only input at which the recipe fails.
+  Corners.locate.answer_next(Staircase {
+    line: line_of(1, 0, 10),
+    tight: between(0, 1030),
+    loose: between(9, 1019),
+  })
+
+  expect judge(problem_of(1, 10, :floor, 0, 1030), plain_recipe(32, 1, 205, 11)) is :undecided
+}
+
+test "a failure outside the range isn't a counterexample" {
+  Corners.locate.answer_next(Staircase {
+    line: line_of(1, 0, 10),
+    tight: between(0, 1020),
+    loose: between(9, 1029),
+  })
+
+  expect judge(problem_of(1, 10, :floor, 0, 1028), plain_recipe(32, 1, 205, 11)) is :undecided
+}
