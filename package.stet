@@ -5,3 +5,5 @@ limits src/main.stet
   may run nothing
 
 foreign src/corners/corners sandboxed
+
+foreign src/search/search sandboxed

@@ -16,3 +16,6 @@ func Neg(a *big.Int) *big.Int    { return new(big.Int).Neg(a) }
 func FloorDiv(a, divisor *big.Int) *big.Int { return new(big.Int).Div(a, divisor) }
 func CeilDiv(a, divisor *big.Int) *big.Int  { return Neg(FloorDiv(Neg(a), divisor)) }
 func Mod(a, divisor *big.Int) *big.Int      { return new(big.Int).Mod(a, divisor) }
+
+// Ones returns the largest number that has this many bits.
+func Ones(bits int) *big.Int { return Sub(new(big.Int).Lsh(One, uint(bits)), One) }

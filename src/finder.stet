@@ -1,0 +1,44 @@
+// Finds a recipe. Go derives a candidate, which is then judged just as a user's constants are.
+import big { Integer }
+import ./recipe { ProductWords }
+import ./scaling { Scaling }
+import ./search/search { Request, Sample, Search }
+import ./survey { Problem }
+import ./verdict { Accepted }
+import ./words { Word }
+
+pub type Finding =
+  | found(Accepted)
+  | answer_overflows(Sample)  // No recipe could give this answer.
+  | nothing
+  | unproved  // Go's candidate wasn't accepted.
+
+// Uses the narrowest product that works.
+pub fn find(problem: Problem, word: Word, max_product_words: ProductWords) -> Finding {
+  // What's found is for the problem and the machine that were asked about.
+  claim if result is :found(accepted) {
+    accepted.problem == problem
+      and accepted.recipe.word == word
+      and accepted.recipe.product_words <= max_product_words
+  }
+
+  scaling = problem.scaling
+  has_ties = scaling.has_even_ties()
+  inputs = problem.decisive_inputs(problem.survey(has_ties))
+  samples = inputs.map(input => Sample { input, answer: scaling.answer(input) })
+  for input in [problem.range.high, problem.range.low] {
+    answer = scaling.answer(input)
+    if not word.has(answer) { return :answer_overflows(Sample { input, answer }) }
+  }
+
+  whole = Scaling { ..scaling, rounding: :floor }.answer(Integer.from_int(1))
+  for product_words in 1..=max_product_words {
+    candidate =
+      Search.derive(Request { samples, word, product_words, whole, has_ties }) else continue
+    if candidate.word != word or candidate.product_words != product_words { return :unproved }
+    :accepted(accepted) = verdict.judge(problem, candidate) else return :unproved
+    return :found(accepted)
+  }
+
+  :nothing
+}
