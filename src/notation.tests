@@ -1,0 +1,49 @@
+test "each way to write a number" {
+  (text, expected) = each(
+    ("010", "10"),
+    ("1_000", "1000"),
+    ("-0xfF", "-255"),
+    ("10^9", "1000000000"),
+    ("2^64-1", "18446744073709551615"),
+    ("-2^7+1", "-127"),
+    ("-2^7-1", "-129"),
+    ("-0", "0"),
+  )
+  expect Number.read(text) is some(number) and "{number}" == expected
+}
+
+test "anything else isn't a number" {
+  expect Number.read(
+    each(
+      "",
+      "-",
+      "--1",
+      "+1",
+      "_",
+      "0x",
+      "1.5",
+      "1e9",
+      " 1",
+      "5-1",
+      "3^2",
+      "2^",
+      "2^-1",
+      "2^65536",
+      "2^3^4",
+      "2^3-",
+      "2^3-1-1",
+      "é",
+    )
+  ) is none
+}
+
+test "a number reads back" (n: Int) {
+  expect Number.read("{n}") == Number { value: Integer.from_int(n) }
+}
+
+test "a fraction has both parts, and isn't negative" {
+  expect Fraction.read("10^9/2^15") is some(fraction) and "{fraction}" == "1000000000/32768"
+  expect Fraction.read(each("10", "1/", "/3", "1/0", "-1/3", "1/-3", "1/2/3")) is none
+}
+
+expect Constant.read("-1") is none
