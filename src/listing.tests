@@ -1,0 +1,28 @@
+import ./helpers { number, plain_recipe }
+
+test "steps that do nothing are left out" {
+  expect steps(plain_recipe(8, 1, 1, 0))[1..3] == ["    t: u8 = x", "    y: u8 = t"]
+  expect steps(plain_recipe(8, 1, 0, 0))[1] == "    t: u8 = 0"
+}
+
+test "a recipe with every step" {
+  recipe = Recipe {
+    ..plain_recipe(8, 3, 0x0203, 12),
+    word: IntegerType { bits: 8, is_signed: true },
+    addend: number(0x0405),
+    negative_addend: number(0x0406),
+    whole: number(7),
+    tie: number(9),
+  }
+
+  expect steps(recipe).join("\n") == """
+    def scale(x: i8) -> i8:
+        n: u8 = abs(x)
+        low: u16 = n * 3 + (6 if x < 0 else 5)
+        high: u16 = n * 2 + 4 + (low >> 8)
+        y: u8 = n * 7 + (high >> 4)
+        rest: u16 = ((high & 0xf) << 8) | (low & 0xff)
+        if rest < 9: y -= y & 1
+        return -y if x < 0 else y
+    """
+}

@@ -1,0 +1,45 @@
+// These tests run the real main, with the real Go code.
+import system { FakeEnv, FakeLog, FakeStdout }
+import ./helpers { plain_recipe }
+import ./search/search { Search }
+
+with Env = FakeEnv.new(), Log = FakeLog.new(), Stdout, Console = FakeStdout.new()
+
+fn nodiv(arguments: Str) -> u8 {
+  Env.arguments = arguments.words().map(word => "{word}")
+  main()
+}
+
+test "find prints a recipe" {
+  expect nodiv("find 1/10 --to 2^32-1 --round floor --word 32") == 0
+  expect Stdout.out.contains("t: u64 = x * 0xcccccccd\n      y: u32 = t >> 35\n")
+}
+
+test "an answer has to fit the word, with its sign" {
+  expect nodiv("find 2/1 --to 64 --round floor --word 8 --signed") == 1
+  expect Stdout.out.starts_with("No recipe: the answer for x = 64 is 128, which overflows i8.")
+}
+
+test "find keeps to the product's width" {
+  expect nodiv("find 1/10 --to 2^32-1 --round floor --word 32 --product-words 1") == 1
+  expect Stdout.out.starts_with("No recipe was found whose product fits in 32 bits.")
+}
+
+test "a wrong candidate from Go isn't printed" {
+  Search.derive.answer_next(plain_recipe(32, 1, 204, 11))
+  expect nodiv("find 1/10 --to 1000 --round floor --word 32") == 3
+  expect Stdout.out.starts_with("Undecided") and not Stdout.out.contains("204")
+}
+
+test "a mistake on the command line is named" {
+  (arguments, message) = each(
+    ("1/3 --from 5 --to 4 --word 8", "--to is below --from"),
+    ("1/3 --to 256 --word 8", "--to doesn't fit in u8"),
+    ("1/3 --from -1 --to 128 --word 8", "--to doesn't fit in i8"),
+    ("1/3 --from -129 --to 0 --word 8", "--from doesn't fit in i8"),
+    ("1/0 --to 9 --word 8", "FRACTION must be P/Q"),
+    ("1/3 --to 9 --word 0", "--word must be"),
+  )
+  expect nodiv("find {arguments} --round floor") == 2
+  expect Stdout.out == "" and Log.lines.any(line => line.contains(message))
+}
