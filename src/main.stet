@@ -2,12 +2,13 @@
 import big { Integer }
 import cli
 import ./finder
-import ./notation { Fraction, Number }
+import ./notation { Constant, Fraction, Number }
 import ./ranges { Range }
-import ./recipe { ProductWords }
+import ./recipe { ProductWords, Recipe }
 import ./report { Report }
 import ./scaling { Rounding, Scaling }
 import ./survey { Problem }
+import ./verdict
 import ./words { IntegerType, Word, WordBits }
 
 // Finds and checks multiply-and-shift recipes for scaling integers by a fraction P/Q.
@@ -22,10 +23,21 @@ data Options {
 }
 
 type Command =
-  | find(fraction: Fraction, Find)  // derive a recipe, and prove it
+  | find(fraction: Fraction, Find)    // derive a recipe, and prove it
+  | check(fraction: Fraction, Check)  // prove or disprove your own constants
 
 data Find {
   product_words: ProductWords = 3,  // the most words that the product may take
+}
+
+data Check {
+  multiplier: Constant,  // y = (|x| * M + A) >> S, and then takes the sign of x
+  shift: Size,
+  addend: Constant?,                // (default: 0)
+  negative_addend: Constant?,       // the addend if x is negative (default: the same)
+  whole: Constant?,                 // add |x| * K to y
+  tie: Constant?,                   // round y down to even if the bits shifted out are below T
+  product_words: ProductWords = 1,  // how many words hold |x| * M + A
 }
 
 Options is cli.Cli {
@@ -37,6 +49,30 @@ Options is cli.Cli {
 }
 
 Find is cli.Cli
+
+Check is cli.Cli {
+  multiplier as "--multiplier M",
+  shift as "--shift S",
+  addend as "--addend A",
+  negative_addend as "--negative-addend A",
+  whole as "--whole K",
+  tie as "--tie T"
+}
+
+fn Check.recipe(self, word: Word) -> Recipe {
+  zero = Integer.from_int(0)
+  addend = @addend?.value else zero
+  Recipe {
+    word,
+    product_words: @product_words,
+    multiplier: @multiplier.value,
+    shift: @shift,
+    addend,
+    negative_addend: @negative_addend?.value else addend,
+    whole: @whole?.value else zero,
+    tie: @tie?.value else zero,
+  }
+}
 
 fn Options.range(self) -> Range {
   Range { low: @from?.value else Integer.from_int(0), high: @to.value }
@@ -67,6 +103,8 @@ fn run(options: Options) -> Report {
       word,
       product_words,
     )
+    :check(fraction, constants) =>
+      report.of_verdict(verdict.judge(options.problem(fraction), constants.recipe(word)))
   }
 }
 

@@ -1,7 +1,9 @@
 // These tests run the real main, with the real Go code.
 import system { FakeEnv, FakeLog, FakeStdout }
-import ./helpers { plain_recipe }
+import ./corners/corners { Corners }
+import ./helpers { between, line_of, plain_recipe }
 import ./search/search { Search }
+import ./staircase { Staircase }
 
 with Env = FakeEnv.new(), Log = FakeLog.new(), Stdout, Console = FakeStdout.new()
 
@@ -42,4 +44,44 @@ test "a mistake on the command line is named" {
   )
   expect nodiv("find {arguments} --round floor") == 2
   expect Stdout.out == "" and Log.lines.any(line => line.contains(message))
+}
+
+const check_tenth = "check 1/10 --round floor --multiplier 205 --shift 11"
+
+test "check accepts right constants, and says how wrong ones fail" {
+  (arguments, code, start) = each(
+    ("--to 1028 --word 32", 0, "Accepted: x * 1/10, rounded toward minus infinity"),
+    (
+      "--to 1029 --word 32",
+      1,
+      "Rejected: at x = 1029, the recipe gives 103, but the answer is 102.",
+    ),
+    ("--to 320 --word 16", 1, "Rejected: at x = 320, the product is 65600, which overflows u16."),
+    ("--to 320 --word 16 --product-words 2", 0, "Accepted"),
+    ("--to 9 --word 8", 1, "Rejected: the shift has to be less than the product's width."),
+    (
+      "--from -1 --to 9 --word 32",
+      1,
+      "Rejected: at x = -1, the recipe gives 0, but the answer is -1.",
+    ),
+    ("--from -99 --to 99 --word 32 --negative-addend 1843", 0, "Accepted"),
+  )
+  expect nodiv("{check_tenth} {arguments}") == code
+  expect Stdout.out.starts_with(start)
+}
+
+test "check takes a whole part and a tie threshold, and one addend serves both signs" {
+  constants = "--whole 1 --multiplier 2 --shift 2 --addend 3 --tie 2"
+  expect nodiv("check 3/2 --from -80 --to 80 --round half-even --word 8 {constants}") == 0
+}
+
+test "right constants aren't accepted without a proof" {
+  Corners.locate.answer_next(Staircase {
+    line: line_of(1, 0, 10),
+    tight: between(0, 10),
+    loose: between(9, 19),
+  })
+
+  expect nodiv("{check_tenth} --to 1028 --word 32") == 3
+  expect Stdout.out.starts_with("Undecided")
 }

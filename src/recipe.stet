@@ -23,7 +23,12 @@ pub data Recipe {
   tie: Natural,
 }
 
-pub type Value = input | product | scaled | output
+pub table Value | description: Str {
+  input         | "the input"
+  product       | "the product"
+  scaled        | "y"
+  output        | "the result"
+}
 
 pub fn Recipe.type_of(self, value: Value) -> IntegerType {
   match value {

@@ -2,8 +2,8 @@
 import ./finder { Finding }
 import ./listing
 import ./ranges { Range }
-import ./recipe { ProductWords }
-import ./verdict { Accepted }
+import ./recipe { ProductWords, Recipe }
+import ./verdict { Accepted, Counterexample, Verdict }
 import ./words { Word }
 
 pub table Outcome | exit_code: u8 {
@@ -35,6 +35,40 @@ pub fn of_finding(finding: Finding, word: Word, max_product_words: ProductWords)
   }
 }
 
+pub fn of_verdict(verdict: Verdict) -> Report {
+  claim (result.outcome == :accepted) == (verdict is :accepted(_))
+
+  match verdict {
+    :accepted(accepted) => Report { outcome: :accepted, text: acceptance(accepted) }
+    :refuted(counterexample) => Report { outcome: :rejected, text: refutation(counterexample) }
+    :misfit(misfit) => Report {
+      outcome: :rejected,
+      text: "Rejected: {misfit.message}. {width_hint}",
+    }
+    :undecided => Report {
+      outcome: :undecided,
+      text: "Undecided: the constants were neither proved nor disproved. This is a bug in nodiv.",
+    }
+  }
+}
+
+const width_hint = "--product-words sets the product's width."
+
+fn refutation(counterexample: Counterexample) -> Text {
+  hints: List<Text> = if counterexample.overflow == :product { [width_hint] } else { [] }
+  section("Rejected: {failure(counterexample)}.", hints) + "\n\n" + steps(counterexample.recipe)
+}
+
+fn failure(counterexample: Counterexample) -> Text {
+  Counterexample { scaling, recipe, input, overflow } = counterexample
+  "at x = {input}, "
+    + if overflow is some(value) {
+      "{value.description} is {recipe.compute(value, input)}, which overflows {recipe.type_of(value)}"
+    } else {
+      "the recipe gives {recipe.compute(:output, input)}, but the answer is {scaling.answer(input)}"
+    }
+}
+
 fn acceptance(accepted: Accepted) -> Text {
   scaling = accepted.problem.scaling
   [
@@ -42,11 +76,15 @@ fn acceptance(accepted: Accepted) -> Text {
       "Accepted: x * {scaling.numerator}/{scaling.denominator}, rounded {scaling.rounding.description}",
       ["It's exact, with no overflow, for {span(accepted.problem.range)}."],
     ),
-    section(
-      "Recipe (each line is worked out at the width that it declares)",
-      listing.steps(accepted.recipe),
-    ),
+    steps(accepted.recipe),
   ].join("\n\n")
+}
+
+fn steps(recipe: Recipe) -> Text {
+  section(
+    "Recipe (each line is worked out at the width of its widest variable)",
+    listing.steps(recipe),
+  )
 }
 
 fn span(range: Range) -> Text { "{range.low} <= x <= {range.high}" }
