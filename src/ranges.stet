@@ -16,3 +16,10 @@ pub fn Range.is_empty(self) -> Bool {
 
   @low.compare(@high) > 0
 }
+
+// Sorts the numbers, and drops repeats.
+pub fn ascending(take numbers: List<Integer>) -> List<Integer> {
+  numbers.sort_with((a, b) => a.compare(b) < 0)
+  numbers.dedup()
+  numbers
+}

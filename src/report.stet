@@ -1,4 +1,5 @@
 // Words what was found for the user.
+import ./evidence
 import ./finder { Finding }
 import ./listing
 import ./ranges { Range }
@@ -77,6 +78,9 @@ fn acceptance(accepted: Accepted) -> Text {
       ["It's exact, with no overflow, for {span(accepted.problem.range)}."],
     ),
     steps(accepted.recipe),
+    section("Error bounds", evidence.error_bounds(accepted)),
+    section("Size bounds", evidence.size_bounds(accepted)),
+    section("Test cases", evidence.test_table(accepted)),
   ].join("\n\n")
 }
 

@@ -76,7 +76,5 @@ pub fn Problem.decisive_inputs(self, sections: [Section]) -> List<Integer> {
     for corner in section.staircase.corners() { inputs.push(section.track.input(corner)) }
   }
 
-  inputs.sort_with((a, b) => a.compare(b) < 0)
-  inputs.dedup()
-  inputs
+  ranges.ascending(inputs)
 }

@@ -1,0 +1,30 @@
+import ./helpers { plain_recipe, problem_of }
+
+fn tenths() -> Accepted {
+  :accepted(accepted) = verdict.judge(
+    problem_of(1, 10, :floor, 0, 1028),
+    plain_recipe(32, 1, 205, 11),
+  ) else panic("these constants are right")
+  accepted
+}
+
+test "the error is bounded at each corner" {
+  expect error_bounds(tenths())[2..].join("\n") == """
+    For n = x from 0 to 1028:
+      |answer| is k = n // 10
+      fraction: 0 <= r < 10, where r = n - 10*k
+      recipe:   0 <= e < 2048, where e = 205*n - 2048*k
+        corner n    k  r     e
+               0    0  0     0
+               9    0  9  1845
+            1019  101  9  2047
+            1020  102  0   204
+    """
+}
+
+expect size_bounds(tenths()) == ["t <= 210740 < 2^32", "y <= 102 < 2^32"]
+
+test "the test cases surround each corner and end" {
+  expect test_cases(tenths()).map(sample => "{sample.input}:{sample.answer}").join(" ")
+    == "0:0 1:0 8:0 9:0 10:1 1018:101 1019:101 1020:102 1021:102 1027:102 1028:102"
+}
