@@ -103,8 +103,10 @@ fn run(options: Options) -> Report {
       word,
       product_words,
     )
-    :check(fraction, constants) =>
-      report.of_verdict(verdict.judge(options.problem(fraction), constants.recipe(word)))
+    :check(fraction, constants) => {
+      problem = options.problem(fraction)
+      report.of_verdict(problem, verdict.judge(problem, constants.recipe(word)))
+    }
   }
 }
 

@@ -85,3 +85,10 @@ test "right constants aren't accepted without a proof" {
   expect nodiv("{check_tenth} --to 1028 --word 32") == 3
   expect Stdout.out.starts_with("Undecided")
 }
+
+test "rejected constants are shown where they first fail" {
+  expect nodiv("{check_tenth} --to 65535 --word 32") == 1
+  expect Stdout.out.contains(
+    "Its widest exact range is 0 <= x <= 1028.\n  Just past that, at x = 1029,"
+  )
+}

@@ -17,9 +17,19 @@ pub fn Range.is_empty(self) -> Bool {
   @low.compare(@high) > 0
 }
 
+pub fn Range.nearest(self, x: Integer) -> Integer {
+  if x.compare(@low) < 0 { @low } else if x.compare(@high) > 0 { @high } else { x }
+}
+
 // Sorts the numbers, and drops repeats.
 pub fn ascending(take numbers: List<Integer>) -> List<Integer> {
   numbers.sort_with((a, b) => a.compare(b) < 0)
   numbers.dedup()
   numbers
+}
+
+// The middle of two numbers, rounded toward the first.
+pub fn halfway(from: Integer, to: Integer) -> Integer {
+  distance = to.sub(from)
+  from.add(distance.abs().shr(1).mul_int(distance.sign()))
 }

@@ -3,7 +3,9 @@ import ./evidence
 import ./finder { Finding }
 import ./listing
 import ./ranges { Range }
+import ./reach { Reach }
 import ./recipe { ProductWords, Recipe }
+import ./survey { Problem }
 import ./verdict { Accepted, Counterexample, Verdict }
 import ./words { Word }
 
@@ -36,12 +38,15 @@ pub fn of_finding(finding: Finding, word: Word, max_product_words: ProductWords)
   }
 }
 
-pub fn of_verdict(verdict: Verdict) -> Report {
+pub fn of_verdict(problem: Problem, verdict: Verdict) -> Report {
   claim (result.outcome == :accepted) == (verdict is :accepted(_))
 
   match verdict {
     :accepted(accepted) => Report { outcome: :accepted, text: acceptance(accepted) }
-    :refuted(counterexample) => Report { outcome: :rejected, text: refutation(counterexample) }
+    :refuted(counterexample) => Report {
+      outcome: :rejected,
+      text: refutation(problem, counterexample),
+    }
     :misfit(misfit) => Report {
       outcome: :rejected,
       text: "Rejected: {misfit.message}. {width_hint}",
@@ -55,9 +60,24 @@ pub fn of_verdict(verdict: Verdict) -> Report {
 
 const width_hint = "--product-words sets the product's width."
 
-fn refutation(counterexample: Counterexample) -> Text {
+fn refutation(problem: Problem, counterexample: Counterexample) -> Text {
   hints: List<Text> = if counterexample.overflow == :product { [width_hint] } else { [] }
-  section("Rejected: {failure(counterexample)}.", hints) + "\n\n" + steps(counterexample.recipe)
+  recipe = counterexample.recipe
+  section("Rejected: {failure(counterexample)}.", extent(problem, recipe) + hints)
+    + "\n\n"
+    + steps(recipe)
+}
+
+// Says how far a recipe is exact, if that's known and isn't simply the range that was asked about.
+fn extent(problem: Problem, recipe: Recipe) -> List<Text> {
+  Reach { widest, failures } = reach.measure(problem, recipe) else return []
+  var lines = List<Text>()
+  if widest.problem != problem {
+    lines.push("Its widest exact range is {span(widest.problem.range)}.")
+  }
+
+  for counterexample in failures { lines.push("Just past that, {failure(counterexample)}.") }
+  lines
 }
 
 fn failure(counterexample: Counterexample) -> Text {
@@ -75,7 +95,8 @@ fn acceptance(accepted: Accepted) -> Text {
   [
     section(
       "Accepted: x * {scaling.numerator}/{scaling.denominator}, rounded {scaling.rounding.description}",
-      ["It's exact, with no overflow, for {span(accepted.problem.range)}."],
+      ["It's exact, with no overflow, for {span(accepted.problem.range)}."]
+        + extent(accepted.problem, accepted.recipe),
     ),
     steps(accepted.recipe),
     section("Error bounds", evidence.error_bounds(accepted)),

@@ -1,0 +1,33 @@
+import ./finder
+import ./helpers { between, number, plain_recipe, problem_of }
+import ./model
+import ./scaling { Rounding }
+import ./words { IntegerType }
+
+test "the reach is the same whether the range asked for is inside it or not" {
+  problem = problem_of(1, 10, :floor, each(0, 500), each(500, 1028, 1_000_000))
+  reach = measure(problem, plain_recipe(32, 1, 205, 11)) else panic("it's right at first")
+  expect reach.widest.problem.range == between(0, 1028)
+  expect reach.failures.map(failure => failure.input) == [number(1029)]
+}
+
+expect measure(problem_of(1, 10, :floor, 1029, 2000), plain_recipe(32, 1, 205, 11)) is none
+
+test "the reach ends just before the first failure each way" (
+  numerator: u8,
+  denominator: u8,
+  a: i8,
+  b: i8,
+  rounding: Rounding,
+) {
+  problem = problem_of(numerator, Int(denominator) + 1, rounding, min(a, b), max(a, b))
+  :found(accepted) = finder.find(problem, IntegerType { bits: 9, is_signed: true }, 3) else return
+  reach = measure(problem, accepted.recipe) else panic("an accepted recipe has a reach")
+
+  failures = model.failures(Problem { ..problem, range: between(-256, 255) }, accepted.recipe)
+  below = failures.filter(x => x < a).max()
+  above = failures.filter(x => x > a).min()
+  expect reach.widest.problem.range == between((below else -257) + 1, (above else 256) - 1)
+  expect reach.failures.map(failure => model.small(failure.input))
+    == [below, above].filter_map(x => x)
+}
