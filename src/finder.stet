@@ -1,5 +1,6 @@
 // Finds a recipe. Go derives a candidate, which is then judged just as a user's constants are.
 import big { Integer }
+import ./ranges
 import ./recipe { ProductWords }
 import ./scaling { Scaling }
 import ./search/search { Request, Sample, Search }
@@ -9,7 +10,7 @@ import ./words { Word }
 
 pub type Finding =
   | found(Accepted)
-  | answer_overflows(Sample)  // No recipe could give this answer.
+  | answer_overflows(sample: Sample, last_fit: Integer)  // No recipe could give this answer.
   | nothing
   | unproved  // Go's candidate wasn't accepted.
 
@@ -28,7 +29,9 @@ pub fn find(problem: Problem, word: Word, max_product_words: ProductWords) -> Fi
   samples = inputs.map(input => Sample { input, answer: scaling.answer(input) })
   for input in [problem.range.high, problem.range.low] {
     answer = scaling.answer(input)
-    if not word.has(answer) { return :answer_overflows(Sample { input, answer }) }
+    if not word.has(answer) {
+      return :answer_overflows(Sample { input, answer }, last_input_that_fits(scaling, word, input))
+    }
   }
 
   whole = Scaling { ..scaling, rounding: :floor }.answer(Integer.from_int(1))
@@ -41,4 +44,14 @@ pub fn find(problem: Problem, word: Word, max_product_words: ProductWords) -> Fi
   }
 
   :nothing
+}
+
+// Searches from zero toward an input whose answer overflows.
+fn last_input_that_fits(scaling: Scaling, word: Word, too_far: Integer) -> Integer {
+  var good = Integer.from_int(0), bad = too_far
+  loop {
+    middle = ranges.halfway(good, bad)
+    if middle == good { return good }
+    if word.has(scaling.answer(middle)) { good = middle } else { bad = middle }
+  }
 }

@@ -29,7 +29,7 @@ test "if the answers fit, a recipe is found, and is right for every input" {
       expect finding is :found(accepted) and model.failures(problem, accepted.recipe).is_empty()
       found += 1
     } else {
-      expect finding is :answer_overflows(_)
+      expect finding is :answer_overflows(_, _)
     }
   }
 

@@ -20,6 +20,9 @@ test "find prints a recipe" {
 test "an answer has to fit the word, with its sign" {
   expect nodiv("find 2/1 --to 64 --round floor --word 8 --signed") == 1
   expect Stdout.out.starts_with("No recipe: the answer for x = 64 is 128, which overflows i8.")
+  expect Stdout.out.ends_with("as far as x = 63.\n")
+  expect nodiv("find 2/1 --from -128 --to 0 --round floor --word 8") == 1
+  expect Stdout.out.ends_with("as far as x = -64.\n")
 }
 
 test "find keeps to the product's width" {

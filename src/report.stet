@@ -22,9 +22,10 @@ pub fn of_finding(finding: Finding, word: Word, max_product_words: ProductWords)
 
   match finding {
     :found(accepted) => Report { outcome: :accepted, text: acceptance(accepted) }
-    :answer_overflows(sample) => Report {
+    :answer_overflows(sample, last_fit) => Report {
       outcome: :rejected,
-      text: "No recipe: the answer for x = {sample.input} is {sample.answer}, which overflows {word}.",
+      text: "No recipe: the answer for x = {sample.input} is {sample.answer}, which overflows {word}."
+        + "\n  Answers fit as far as x = {last_fit}.",
     }
     :nothing => Report {
       outcome: :rejected,
