@@ -1,13 +1,15 @@
 // The Go side of search.stet. Its types and a main function are generated.
 //
-// For a given shift, each sample bounds the product n*multiplier + addend: from both sides, so that
-// its error is small enough to give the right answer, and from above, so that it doesn't overflow.
-// Those bounds are linear, so they're solved exactly.
+// For a given shift, each sample bounds the product n*multiplier + addend from both sides, so that
+// its error is small enough to give the right answer. Those bounds are linear, so they're solved
+// exactly. Doubling a solution gives one for the next shift, so the least shift that has one can be
+// found by bisection. It also has the smallest values, so if they overflow, any other shift's would.
 package main
 
 import (
 	"math/big"
 	"slices"
+	"sort"
 
 	. "nodiv/src/arith"
 )
@@ -21,7 +23,7 @@ func Derive(request Request) *Recipe {
 
 	bits := request.Word.Bits
 	wholes := []*big.Int{Zero}
-	if request.Whole.Sign() > 0 && request.Whole.BitLen() <= bits {
+	if request.Whole.Sign() > 0 {
 		wholes = append(wholes, request.Whole)
 	}
 
@@ -33,14 +35,30 @@ func Derive(request Request) *Recipe {
 
 	for _, whole := range wholes {
 		for _, shape := range shapes {
-			for shift := firstShift; shift <= lastShift; shift++ {
-				if recipe := shape(attempt{request, whole, shift}); recipe != nil {
-					return recipe
-				}
+			at := func(shift int) *Recipe { return shape(attempt{request, whole, shift}) }
+			shift := sort.Search(lastShift, func(shift int) bool { return at(shift) != nil })
+			if recipe := at(max(shift, firstShift)); recipe != nil && fits(recipe, request.Samples) {
+				return recipe
 			}
 		}
 	}
 	return nil
+}
+
+// fits bounds the constants and the product. The samples include both ends of the range, where the
+// product is largest.
+func fits(recipe *Recipe, samples []Sample) bool {
+	bits := recipe.Word.Bits
+	for _, sample := range samples {
+		n, addend := sample.Input, recipe.Addend
+		if n.Sign() < 0 {
+			n, addend = Neg(n), recipe.NegativeAddend
+		}
+		if Add(Mul(n, recipe.Multiplier), addend).BitLen() > recipe.ProductWords*bits {
+			return false
+		}
+	}
+	return recipe.Whole.BitLen() <= bits && recipe.Multiplier.BitLen() <= max(1, recipe.ProductWords-1)*bits
 }
 
 // A bound is a limit on n*multiplier + addend.
@@ -72,46 +90,44 @@ func (a attempt) window(sample Sample) (lower, upper bound) {
 	return bound{n, least}, bound{n, Add(least, Ones(a.shift))}
 }
 
-// boundsFor keeps each sample's product in its window and its type, and the addend at 0 or more.
+// boundsFor keeps each sample's product in its window, and the addend at 0 or more.
 func (a attempt) boundsFor(samples []Sample, window func(Sample) (bound, bound)) bounds {
-	largest := Ones(a.request.ProductWords * a.request.Word.Bits)
 	all := bounds{lower: []bound{{Zero, Zero}}}
 	for _, sample := range samples {
 		lower, upper := window(sample)
-		if upper.limit.Cmp(largest) > 0 {
-			upper.limit = largest
-		}
 		all.lower, all.upper = append(all.lower, lower), append(all.upper, upper)
 	}
 	return all
 }
 
 // leastMultiplier returns the least multiplier that leaves room for each group's addend, or nil.
-func (a attempt) leastMultiplier(groups ...bounds) *big.Int {
-	least, most := Zero, Ones(max(1, a.request.ProductWords-1)*a.request.Word.Bits)
+func leastMultiplier(groups []bounds) *big.Int {
+	// Subtracting a lower bound from an upper one leaves n*multiplier <= limit, with no addend.
+	var differences []bound
 	for _, group := range groups {
 		for _, lower := range group.lower {
 			for _, upper := range group.upper {
-				// Subtracting one bound from the other leaves run*multiplier <= room.
-				run, room := Sub(upper.n, lower.n), Sub(upper.limit, lower.limit)
-				leastFails, mostFails := Mul(run, least).Cmp(room) > 0, Mul(run, most).Cmp(room) > 0
-				switch {
-				case leastFails && mostFails:
-					return nil
-				case leastFails:
-					least = CeilDiv(Neg(room), Neg(run))
-				case mostFails:
-					most = FloorDiv(room, run)
-				}
+				differences = append(differences, bound{Sub(upper.n, lower.n), Sub(upper.limit, lower.limit)})
 			}
 		}
+	}
+
+	least := Zero
+	isBroken := func(b bound) bool { return Mul(b.n, least).Cmp(b.limit) > 0 }
+	for _, difference := range differences {
+		if difference.n.Sign() < 0 && isBroken(difference) {
+			least = CeilDiv(Neg(difference.limit), Neg(difference.n))
+		}
+	}
+	if slices.ContainsFunc(differences, isBroken) {
+		return nil
 	}
 	return least
 }
 
 // solve returns a recipe whose addends both meet the first group of bounds, or nil.
 func (a attempt) solve(groups ...bounds) *Recipe {
-	multiplier := a.leastMultiplier(groups...)
+	multiplier := leastMultiplier(groups)
 	if multiplier == nil {
 		return nil
 	}
