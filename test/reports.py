@@ -9,6 +9,7 @@ import os
 import random
 import re
 import subprocess
+import sys
 import textwrap
 from fractions import Fraction
 
@@ -151,8 +152,9 @@ def check_near_miss(rule, word):
     return Report("check", fraction, rule, low, high, word, options)
 
 
+WIDEST = sys.argv[1] if len(sys.argv) > 1 else "i256"
 WORDS = ["u8", "i10", "u32", "i64", "u64"]
-found = [find(rule, word) for rule in RULES for word in WORDS * 4 + ["i128", "i1024"]]
+found = [find(rule, word) for rule in RULES for word in WORDS * 4 + ["i128", WIDEST]]
 checked = [check_near_miss(rule, word) for rule in RULES for word in WORDS * 4]
 for each in found + checked:
     try:
