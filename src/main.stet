@@ -31,9 +31,9 @@ data Find {
 }
 
 data Check {
-  multiplier: Constant,  // y = (|x| * M + A) >> S, and then takes the sign of x
-  shift: Size,
-  addend: Constant?,                // (default: 0)
+  multiplier: Constant,             // y = (|x| * M + A) >> S, and then takes the sign of x
+  shift: Size,                      // how many bits to shift out
+  addend: Constant?,                // added before the shift (default: 0)
   negative_addend: Constant?,       // the addend if x is negative (default: the same)
   whole: Constant?,                 // add |x| * K to y
   tie: Constant?,                   // round y down to even if the bits shifted out are below T
@@ -96,6 +96,13 @@ fn Options.mistake(self) -> LogLine? {
 }
 
 fn run(options: Options) -> Report {
+  // The user's constants are reported as accepted only if they're right for the whole range.
+  claim if result.outcome == :accepted and options.command is :check(fraction, constants) {
+    every x in options.range().low.value()..=options.to.value.value() {
+      verdict.is_right(constants.recipe(options.word()), options.problem(fraction).scaling, x)
+    }
+  }
+
   word = options.word()
   match options.command {
     :find(fraction, Find { product_words }) => report.of_finding(
