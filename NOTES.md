@@ -11,6 +11,18 @@
 ## Rules that must always hold
 1. An accepted recipe gives the exactly rounded answer for every input in my range.
 2. No value in an accepted recipe overflows, for any input in my range.
-3. A counterexample to my constants is in my range, and really fails.
+3. Every counterexample really fails, and the one that rejects my constants is in my range.
 4. A recipe that is neither proved nor disproved is never accepted, whatever the Go code says.
 5. The recipe, inequalities and test cases that I'm shown are the ones that were proved.
+
+## Other rules
+- A range includes both ends. The input and the answer have the same type, which is signed if
+  `--from` is negative or `--signed` is given. All the values between them are unsigned.
+- An overflow is a failure even if wrapping around would happen to give the right answer.
+- Constants that don't fit the machine are rejected with the reason, and no counterexample.
+- `find` prefers a narrower product, then no whole part, then fewer steps, then a smaller shift.
+- The widest exact range is the unbroken one around the requested input nearest zero. It isn't
+  shown if the recipe fails there. The failures "just past" it may be outside the requested range.
+- A fraction needs its slash, since a bare 10 could mean either a factor or a divisor.
+- A word has at most 65,536 bits, and the exponent in `2^N` or `10^N` is below that, so that a slip
+  can't ask for a number that fills the memory.

@@ -1,4 +1,116 @@
 # nodiv
 
 Finds multiply-and-shift replacements for scaling integers by a fixed fraction, with a proof of the
-input range over which each is exact.
+input range over which each is exact. It also proves or disproves constants of your own.
+
+Build it with `stet build`, which needs Go and a C compiler. That writes tmp/main, and the folder
+main.foreign that has to stay beside it.
+
+## Finding a recipe
+
+    $ tmp/main find 1/10 --to 2^32-1 --round floor --word 32
+    Accepted: x * 1/10, rounded toward minus infinity
+      It's exact, with no overflow, for 0 <= x <= 4294967295.
+
+    Recipe (each line is worked out at the width of its widest variable)
+      def scale(x: u32) -> u32:
+          t: u64 = x * 0xcccccccd
+          y: u32 = t >> 35
+          return y
+
+    Error bounds
+      A bound that holds at a staircase's corners holds all along it.
+
+      For n = x from 0 to 4294967295:
+        |answer| is k = n // 10
+        fraction: 0 <= r < 10, where r = n - 10*k
+        recipe:   0 <= e < 34359738368, where e = 3435973837*n - 34359738368*k
+            corner n          k  r            e
+                   0          0  0            0
+                   9          0  9  30923764533
+          4294967289  429496728  9  31782757989
+          4294967290  429496729  0    858993458
+
+    Size bounds
+      t <= 14757395256390660915 < 2^64
+      y <= 429496729 < 2^32
+
+    Test cases
+               x     answer
+               0          0
+               1          0
+               8          0
+               9          0
+              10          1
+      4294967288  429496728
+      4294967289  429496728
+      4294967290  429496729
+      4294967291  429496729
+      4294967294  429496729
+      4294967295  429496729
+
+It handles any fraction, negative inputs and seven rounding rules, which `--help` lists:
+
+    tmp/main find 125/3 --to 2^58 --round floor --word 64
+    tmp/main find 10^9/2893437001 --from -2^63 --to 2^63-1 --round toward-zero --word 64
+    tmp/main find 255/1000 --to 1000 --round half-even --word 32 --product-words 1
+
+The product takes one word if it can, then two (a widening multiplication), then three (a pair of
+them). `--product-words` limits that.
+
+## Checking your own
+
+    $ tmp/main check 1/10 --to 65535 --round floor --word 32 --multiplier 205 --shift 11
+    Rejected: at x = 65529, the recipe gives 6559, but the answer is 6552.
+      Its widest exact range is 0 <= x <= 1028.
+      Just past that, at x = 1029, the recipe gives 103, but the answer is 102.
+
+    Recipe (each line is worked out at the width of its widest variable)
+      def scale(x: u32) -> u32:
+          t: u32 = x * 205
+          y: u32 = t >> 11
+          return y
+
+`check` takes the product to be one word unless you pass `--product-words`. It has an option for each
+constant in the general recipe:
+
+    t = |x| * multiplier + (negative-addend if x < 0 else addend)
+    y = |x| * whole + (t >> shift)
+    if t % 2^shift < tie: y -= y & 1
+    return -y if x < 0 else y
+
+The exit code is 0 for an accepted recipe, 1 for a rejected one or none, 2 for a mistake in the
+command line, and 3 if a recipe was neither proved nor disproved.
+
+## How it works
+
+A line that's rounded down makes a staircase, and over any range, four corners pin that staircase
+down: a line that matches it at those inputs matches it at all the others. Both the exact answer and
+a recipe are such lines, one for each sign of x, or two with ties to even.
+
+Go's math/big locates the corners (src/corners), and solves the bounds on error and size there for
+the constants (src/search). Neither is trusted: src/verdict.stet checks what they say.
+
+A run takes a fraction of a second for words of up to 128 bits. At 1,024 bits, with a fraction that
+long too, it can take over a minute.
+
+## What's proved
+
+For every fraction, range, rounding rule and word, whatever the Go code returns:
+- An accepted recipe gives the exactly rounded answer for every input in its range, and none of x,
+  t, y and the result overflows. The same goes for the wider range that's reported with it.
+- A three-word product that fits can be worked out in two parts, neither of which overflows.
+- A counterexample really fails: either the value that it names overflows, or nothing does and the
+  answer is wrong. The one that rejects your constants is in your range.
+- Only a proved recipe gets the accepted outcome.
+- Each test case is in the range, and has the exactly rounded answer.
+
+## What isn't
+
+That the constants and the shift fit the machine is checked on every run. These are only tested:
+- That a verdict is always reached, that `find` succeeds whenever the answers fit the word and it may
+  use three words, and that the widest range is the widest. Small cases are compared with a model
+  that tries every input.
+- That `find` misses no one-word recipe, and how far it says that answers fit.
+- Reading the command line, and printing. test/reports.py runs the recipes as they're printed, and
+  works out their inequalities, test cases and counterexamples again with Python's fractions.
