@@ -92,7 +92,7 @@ Go's math/big locates the corners (src/corners), and solves the bounds on error 
 the constants (src/search). Neither is trusted: src/verdict.stet checks what they say.
 
 A run takes a fraction of a second for words of up to 128 bits. At 1,024 bits, with a fraction that
-long too, it can take over a minute.
+long too, it can take over a minute, as 1/7 does at 65,536 bits.
 
 ## What's proved
 

@@ -60,13 +60,7 @@ pub proof fn Formula.line_gives_share(self, share: Share, line: Line, n: Int) {
   claim line.at(n) == share.part_of(@at(n))
 
   y = @line.at(n)
-  half = y.floor_div(2)
-  divisor = @line.divisor.value()
-  prove y * divisor == 2 * half * divisor + y.floor_mod(2) * divisor
-  prove line.gives(n, share.part_of(@at(n))) by {
-    cases share
-    cases y.floor_mod(2) == 0
-  }
+  prove line.gives(n, share.part_of(@at(n))) by { cases y.floor_mod(2) == 0 }
 
   line.gives_one_answer(n, share.part_of(@at(n)))
 }
@@ -93,7 +87,6 @@ pub fn Formula.of_scaling(scaling: Scaling, is_negative: Bool) -> Formula {
   claim result.is_regular()
 
   offset = rounding_offset(scaling, is_negative)
-  prove power(2, 1) == 2
   Formula {
     line: Line { slope: scaling.numerator, offset, divisor: scaling.denominator },
     tie: Integer.from_int(if scaling.has_even_ties() { 1 } else { 0 }),

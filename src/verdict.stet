@@ -52,6 +52,7 @@ fn Counterexample.at(x: Integer, scaling: Scaling, recipe: Recipe) -> Counterexa
   answer = scaling.answer(x)
   if overflow is none and output.compare(answer) == 0 { return none }
 
+  // There's only one right answer, so an output that differs from it is wrong.
   prove if scaling.is_answer(x.value(), output.value()) { output.value() == answer.value() } by {
     scaling.answer_is_unique(x.value(), output.value(), answer.value())
   }

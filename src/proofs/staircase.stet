@@ -12,21 +12,11 @@ proof fn remainders_drift(line: Line, other: Line, x0: Int, y0: Int, x1: Int, y1
       + drift(line, other) * (x1 - x0)
 }
 
-// If a move is under one period, it's no longer than any forward move that differs by whole
-// periods.
-proof fn shortest_move(move: Int, other: Int, periods: Int, period: Int) {
-  require period > 0, move < period, other >= 0, move == other + periods * period
-  claim move <= other
-}
-
 // A gap's drift is under one unit, so that of a move of at most `steps` gaps is at most `steps`
 // units.
 proof fn drift_is_bounded(rate: Int, gap: Int, unit: Int, move: Int, steps: Int) {
   require rate >= 0, steps >= 0, rate * gap <= unit, move <= steps * gap
   claim rate * move <= steps * unit
-
-  mul_monotonic(move, steps * gap, rate)
-  mul_monotonic(rate * gap, unit, steps)
 }
 
 // `direction` is the way in which `other` rises against `line`. `tight` is the corner that's
@@ -51,6 +41,8 @@ proof fn stays_between(line: Line, other: Line, direction: Int, tight: Int, loos
   rate = direction * drift(line, other)
   gap = direction * (loose - tight)
   rise = line.at(loose) - line.at(tight) + 1
+
+  // One gap takes one from the remainder.
   prove slope * gap == rise * period - 1 by { cases direction == 1 }
   remainders_drift(line, other, tight, line.at(tight), loose, line.at(loose))
   mul_monotonic(
@@ -58,6 +50,8 @@ proof fn stays_between(line: Line, other: Line, direction: Int, tight: Int, loos
     unit,
     period,
   )
+
+  // `other` is right at both ends of the gap, so it drifts by at most one unit across it.
   prove rate * gap <= unit by { cases direction == 1 }
 
   y = line.at(x)
@@ -93,6 +87,4 @@ proof fn within_gaps(
   claim move <= steps * gap
 
   prove (rise * period - 1) * move == (climb * period - steps) * gap
-
-  shortest_move(move, steps * gap, rise * move - climb * gap, period)
 }

@@ -6,11 +6,6 @@ proof fn values_grow(recipe: Recipe, near: Int, far: Int) {
   claim recipe.product_at(near) <= recipe.product_at(far)
   claim recipe.scaled_at(near) <= recipe.scaled_at(far)
   claim recipe.magnitude_at(near) <= recipe.magnitude_at(far)
-
-  unit = big.power(2, recipe.shift)
-  mul_monotonic(max(near, -near), max(far, -far), recipe.multiplier.value())
-  mul_monotonic(max(near, -near), max(far, -far), recipe.whole.value())
-  big.at_most_quotient(recipe.product_at(near) / unit, recipe.product_at(far), unit)
 }
 
 proof fn ends_decide_overflow(recipe: Recipe, low: Int, high: Int, x: Int) {
@@ -39,8 +34,6 @@ proof fn section_decides_share(
 
   track = Track { is_negative: x < 0, share }
   n = max(x, -x)
-  prove not track.magnitudes(problem.range).is_empty()
-  prove survey.tracks(problem.range, has_ties(problem.scaling, recipe)).has(track)
   prove any section in sections { section.track == track }
   if sections.first_where(each => each.track == track) is some(section) {
     exact = track.exact_line(problem.scaling)
