@@ -17,6 +17,23 @@ test "find prints a recipe" {
   expect Stdout.out.contains("t: u64 = x * 0xcccccccd\n      y: u32 = t >> 35\n")
 }
 
+test "the heading names the fraction and the rule that were asked for" {
+  (rule, wording) = each(
+    ("floor", "toward minus infinity"),
+    ("ceiling", "toward plus infinity"),
+    ("toward-zero", "toward zero"),
+    ("away-from-zero", "away from zero"),
+    ("half-toward-zero", "to nearest, ties toward zero"),
+    ("half-away", "to nearest, ties away from zero"),
+    ("half-even", "to nearest, ties to even"),
+  )
+  expect nodiv("find 6/20 --from -9 --to 99 --round {rule} --word 16") == 0
+  expect Stdout.out.lines()[..2] == [
+    "Accepted: x * 6/20, rounded {wording}",
+    "  It's exact, with no overflow, for -9 <= x <= 99.",
+  ]
+}
+
 test "an answer has to fit the word, with its sign" {
   expect nodiv("find 2/1 --to 64 --round floor --word 8 --signed") == 1
   expect Stdout.out.starts_with("No recipe: the answer for x = 64 is 128, which overflows i8.")
