@@ -1,6 +1,7 @@
 // nodiv: reads the command line, and prints the report.
 import big { Integer }
 import cli
+import io
 import ./finder
 import ./notation { Constant, Fraction, Number }
 import ./ranges { Range }
@@ -79,7 +80,8 @@ fn Options.range(self) -> Range {
 }
 
 fn Options.word(self) -> Word {
-  IntegerType { bits: @bits, is_signed: @signed or @range().low.negative }
+  has_negatives = @range().low.compare(Integer.from_int(0)) < 0
+  IntegerType { bits: @bits, is_signed: @signed or has_negatives }
 }
 
 fn Options.problem(self, fraction: Fraction) -> Problem {
@@ -95,13 +97,66 @@ fn Options.mistake(self) -> LogLine? {
   none
 }
 
-fn run(options: Options) -> Report {
-  // The user's constants are reported as accepted only if they're right for the whole range.
-  claim if result.outcome == :accepted and options.command is :check(fraction, constants) {
-    every x in options.range().low.value()..=options.to.value.value() {
-      verdict.is_right(constants.recipe(options.word()), options.problem(fraction).scaling, x)
-    }
+// Whether this is the problem on the command line. This and `allows` read the options themselves,
+// so that the claims below cover the functions above too.
+spec fn Options.poses(self, problem: Problem) -> Bool {
+  fraction = match @command {
+    :find(given, _) | :check(given, _) => given
   }
+
+  problem.scaling.numerator == fraction.numerator
+    and problem.scaling.denominator == fraction.denominator
+    and problem.scaling.rounding == @rounding
+    and problem.range.low.value() == @lowest_input()
+    and problem.range.high == @to.value
+}
+
+spec fn Options.lowest_input(self) -> Int {
+  if @from is some(number) { number.value.value() } else { 0 }
+}
+
+spec fn Options.names(self, word: Word) -> Bool {
+  word.bits == @bits and word.is_signed == (@signed or @lowest_input() < 0)
+}
+
+// Whether the recipe is for the user's machine and, with `check`, has the user's own constants.
+spec fn Options.allows(self, recipe: Recipe) -> Bool {
+  @names(recipe.word) and match @command {
+    :find(_, limits) => recipe.product_words <= limits.product_words
+    :check(_, given) => recipe.product_words == given.product_words
+      and recipe.multiplier == given.multiplier.value
+      and recipe.shift == given.shift
+      and recipe.addend.value() == value_or(given.addend, 0)
+      and recipe.negative_addend.value() == value_or(given.negative_addend, recipe.addend.value())
+      and recipe.whole.value() == value_or(given.whole, 0)
+      and recipe.tie.value() == value_or(given.tie, 0)
+  }
+}
+
+spec fn value_or(constant: Constant?, otherwise: Int) -> Int {
+  if constant is some(given) { given.value.value() } else { otherwise }
+}
+
+fn run(options: Options) -> Report {
+  // With either command, a recipe is accepted only if it's right for all that was asked.
+  claim if result is :accepted(accepted, _) {
+    options.poses(accepted.problem)
+      and options.allows(accepted.recipe)
+      and every x in options.lowest_input()..=options.to.value.value() {
+        verdict.is_right(accepted.recipe, accepted.problem.scaling, x)
+      }
+  }
+
+  // Constants are refuted only by an input in the user's range, at which they really fail.
+  claim if result is :refuted(problem, found, _) {
+    options.poses(problem)
+      and options.allows(found.recipe)
+      and found.scaling == problem.scaling
+      and problem.range.covers(found.input.value())
+      and not verdict.is_right(found.recipe, problem.scaling, found.input.value())
+  }
+
+  claim result.has_its_own_reach()
 
   word = options.word()
   match options.command {
@@ -118,10 +173,19 @@ fn run(options: Options) -> Report {
 }
 
 fn main() -> u8 {
+  // The report is for the command line that was read, and decides the output and the exit code.
+  claim before run(options) {
+    any cli.read<Options>(_, _, _, _, _) returned given { given == options }
+  }
+
+  claim every run(_) returned found {
+    io.printed() == "{found.text()}\n".bytes and result == found.exit_code()
+  }
+
   options = cli.read<Options>("nodiv") catch e { return cli.report(e) }
   if options.mistake() is some(mistake) { return cli.report(cli.invalid("nodiv", mistake)) }
 
-  Report { outcome, text } = run(options)
-  Console.print(text)
-  outcome.exit_code
+  found = run(options)
+  Console.print(found.text())
+  found.exit_code()
 }

@@ -1,77 +1,100 @@
-// Words what was found for the user.
+// What a run found, and how that's worded for the user.
+import big { Integer }
 import ./evidence
 import ./finder { Finding }
 import ./listing
 import ./ranges { Range }
 import ./reach { Reach }
-import ./recipe { ProductWords, Recipe }
+import ./recipe { Misfit, ProductWords, Recipe }
+import ./search/search { Sample }
 import ./survey { Problem }
 import ./verdict { Accepted, Counterexample, Verdict }
 import ./words { Word }
 
-pub table Outcome | exit_code: u8 {
-  accepted        | 0
-  rejected        | 1
-  undecided       | 3
+// A report is data until it's printed, so that claims can say what the user is shown.
+pub type Report =
+  | accepted(Accepted, Reach?)
+  | refuted(Problem, Counterexample, Reach?)
+  | misfit(Misfit)
+  | answer_overflows(sample: Sample, last_fit: Integer, word: Word)
+  | nothing(product_bits: Int)
+  | unproved
+  | undecided
+
+// The wider range that comes with a recipe is for that recipe, fraction and rounding.
+pub spec fn Report.has_its_own_reach(self) -> Bool {
+  match self {
+    :accepted(accepted, some(reach)) => reach.is_about(accepted.problem, accepted.recipe)
+    :refuted(problem, found, some(reach)) => reach.is_about(problem, found.recipe)
+    else => true
+  }
 }
 
-pub data Report { outcome: Outcome, text: Text }
-
 pub fn of_finding(finding: Finding, word: Word, max_product_words: ProductWords) -> Report {
-  claim (result.outcome == :accepted) == (finding is :found(_))
+  claim (result is :accepted(_, _)) == (finding is :found(_))
+  claim if result is :accepted(accepted, _) { finding == :found(accepted) }
+  claim result is not :refuted(_, _, _) and result.has_its_own_reach()
 
   match finding {
-    :found(accepted) => Report { outcome: :accepted, text: acceptance(accepted) }
-    :answer_overflows(sample, last_fit) => Report {
-      outcome: :rejected,
-      text: "No recipe: the answer for x = {sample.input} is {sample.answer}, which overflows {word}."
-        + "\n  Answers fit as far as x = {last_fit}.",
-    }
-    :nothing => Report {
-      outcome: :rejected,
-      text: "No recipe was found whose product fits in {max_product_words * word.bits} bits. "
-        + "Narrow the range, or raise --product-words.",
-    }
-    :unproved => Report {
-      outcome: :undecided,
-      text: "Undecided: the derived constants couldn't be proved. This is a bug in nodiv.",
-    }
+    :found(accepted) => :accepted(accepted, reach.measure(accepted.problem, accepted.recipe))
+    :answer_overflows(sample, last_fit) => :answer_overflows(sample, last_fit, word)
+    :nothing => :nothing(max_product_words * word.bits)
+    :unproved => :unproved
   }
 }
 
 pub fn of_verdict(problem: Problem, verdict: Verdict) -> Report {
-  claim (result.outcome == :accepted) == (verdict is :accepted(_))
+  claim (result is :accepted(_, _)) == (verdict is :accepted(_))
+  claim if result is :accepted(accepted, _) { verdict == :accepted(accepted) }
+  claim if result is :refuted(asked, found, _) { asked == problem and verdict == :refuted(found) }
+  claim result.has_its_own_reach()
 
   match verdict {
-    :accepted(accepted) => Report { outcome: :accepted, text: acceptance(accepted) }
-    :refuted(counterexample) => Report {
-      outcome: :rejected,
-      text: refutation(problem, counterexample),
-    }
-    :misfit(misfit) => Report {
-      outcome: :rejected,
-      text: "Rejected: {misfit.message}. {width_hint}",
-    }
-    :undecided => Report {
-      outcome: :undecided,
-      text: "Undecided: the constants were neither proved nor disproved. This is a bug in nodiv.",
-    }
+    :accepted(accepted) => :accepted(accepted, reach.measure(accepted.problem, accepted.recipe))
+    :refuted(found) => :refuted(problem, found, reach.measure(problem, found.recipe))
+    :misfit(misfit) => :misfit(misfit)
+    :undecided => :undecided
+  }
+}
+
+pub fn Report.exit_code(self) -> u8 {
+  claim (result == 0) == (self is :accepted(_, _))
+
+  match self {
+    :accepted(_, _) => 0
+    :refuted(_, _, _) | :misfit(_) | :answer_overflows(_, _, _) | :nothing(_) => 1
+    :unproved | :undecided => 3
+  }
+}
+
+pub fn Report.text(self) -> Text {
+  match self {
+    :accepted(accepted, reach) => acceptance(accepted, reach)
+    :refuted(problem, counterexample, reach) => refutation(problem, counterexample, reach)
+    :misfit(misfit) => "Rejected: {misfit.message}. {width_hint}"
+    :answer_overflows(sample, last_fit, word) =>
+      "No recipe: the answer for x = {sample.input} is {sample.answer}, which overflows {word}."
+        + "\n  Answers fit as far as x = {last_fit}."
+    :nothing(product_bits) => "No recipe was found whose product fits in {product_bits} bits. "
+      + "Narrow the range, or raise --product-words."
+    :unproved => "Undecided: the derived constants couldn't be proved. This is a bug in nodiv."
+    :undecided =>
+      "Undecided: the constants were neither proved nor disproved. This is a bug in nodiv."
   }
 }
 
 const width_hint = "--product-words sets the product's width."
 
-fn refutation(problem: Problem, counterexample: Counterexample) -> Text {
+fn refutation(problem: Problem, counterexample: Counterexample, reach: Reach?) -> Text {
   hints: List<Text> = if counterexample.overflow == :product { [width_hint] } else { [] }
-  recipe = counterexample.recipe
-  section("Rejected: {failure(counterexample)}.", extent(problem, recipe) + hints)
+  section("Rejected: {failure(counterexample)}.", extent(problem, reach) + hints)
     + "\n\n"
-    + steps(recipe)
+    + steps(counterexample.recipe)
 }
 
 // Says how far a recipe is exact, if that's known and isn't simply the range that was asked about.
-fn extent(problem: Problem, recipe: Recipe) -> List<Text> {
-  Reach { widest, failures } = reach.measure(problem, recipe) else return []
+fn extent(problem: Problem, reach: Reach?) -> List<Text> {
+  Reach { widest, failures } = reach else return []
   var lines = List<Text>()
   if widest.problem != problem {
     lines.push("Its widest exact range is {span(widest.problem.range)}.")
@@ -91,13 +114,13 @@ fn failure(counterexample: Counterexample) -> Text {
     }
 }
 
-fn acceptance(accepted: Accepted) -> Text {
+fn acceptance(accepted: Accepted, reach: Reach?) -> Text {
   scaling = accepted.problem.scaling
   [
     section(
       "Accepted: x * {scaling.numerator}/{scaling.denominator}, rounded {scaling.rounding.description}",
       ["It's exact, with no overflow, for {span(accepted.problem.range)}."]
-        + extent(accepted.problem, accepted.recipe),
+        + extent(accepted.problem, reach),
     ),
     steps(accepted.recipe),
     section("Error bounds", evidence.error_bounds(accepted)),
