@@ -8,7 +8,7 @@ test "steps that do nothing are left out" {
 test "a recipe with every step" {
   recipe = Recipe {
     ..plain_recipe(8, 3, 0x0203, 12),
-    word: IntegerType { bits: 8, is_signed: true },
+    word: words.IntegerType { bits: 8, is_signed: true },
     addend: number(0x0405),
     negative_addend: number(0x0406),
     whole: number(7),

@@ -1,0 +1,133 @@
+// A recipe as the lines that the user is shown. listing.stet only spells them out.
+import ./recipe { Recipe }
+import ./scaling { Natural }
+import ./words { Word }
+
+// The input is x. All the other variables are unsigned.
+pub type Name = x | n | t | low | high | y | rest
+
+pub type Term =
+  | constant(Natural)
+  | by_sign(if_negative: Natural, otherwise: Natural)
+  | magnitude  // abs(x)
+  | variable(Name)
+  | times(Name, factor: Natural)
+  | shifted(Name, shift: Size)
+  | low_bits(Name, count: Size)
+  | joined(from_high: Size, from_low: Size)  // that many low bits of `high`, and then of `low`
+
+pub type Step =
+  | assign(Name, bits: Size, sum: List<Term>)
+  | round_to_even(tie: Natural)  // if rest < tie: y -= y & 1
+
+// Takes x and returns y, which gets the sign of x if `restores_sign` is set.
+pub data Program { word: Word, steps: List<Step>, restores_sign: Bool }
+
+pub fn Program.of(recipe: Recipe) -> Program {
+  var steps = List<Step>()
+  if recipe.word.is_signed { steps.push(:assign(:n, recipe.word.bits, [:magnitude])) }
+
+  // No machine has a three-word product, so it's worked out in two parts of two words each.
+  if recipe.product_words == 3 {
+    steps.push(low_step(recipe))
+    steps.push(high_step(recipe))
+  } else {
+    steps.push(product_step(recipe))
+  }
+
+  steps.push(scaled_step(recipe))
+  if not recipe.tie.is_zero() {
+    steps.push(rest_step(recipe))
+    steps.push(:round_to_even(recipe.tie))
+  }
+
+  Program { word: recipe.word, steps, restores_sign: recipe.word.is_signed }
+}
+
+fn product_step(recipe: Recipe) -> Step {
+  terms = product_terms(recipe.word, recipe.multiplier, recipe.addend, recipe.negative_addend)
+  :assign(:t, recipe.type_of(:product).bits, terms)
+}
+
+fn low_step(recipe: Recipe) -> Step {
+  bits = recipe.word.bits
+  terms = product_terms(
+    recipe.word,
+    low_word(recipe.multiplier, bits),
+    low_word(recipe.addend, bits),
+    low_word(recipe.negative_addend, bits),
+  )
+  :assign(:low, 2 * bits, terms)
+}
+
+fn low_word(constant: Natural, bits: Size) -> Natural {
+  constant.magnitude.low_bits(bits).to_integer()
+}
+
+fn high_step(recipe: Recipe) -> Step {
+  bits = recipe.word.bits
+  terms = product_terms(
+    recipe.word,
+    high_words(recipe.multiplier, bits),
+    high_words(recipe.addend, bits),
+    high_words(recipe.negative_addend, bits),
+  )
+  :assign(:high, 2 * bits, terms + [shifted(:low, bits)])
+}
+
+fn high_words(constant: Natural, bits: Size) -> Natural {
+  constant.magnitude.shr(bits).to_integer()
+}
+
+fn scaled_step(recipe: Recipe) -> Step {
+  quotient = if recipe.product_words == 3 {
+    shifted(:high, recipe.shift - recipe.word.bits)
+  } else {
+    shifted(:t, recipe.shift)
+  }
+
+  :assign(:y, recipe.word.bits, times(recipe.word, recipe.whole) + [quotient])
+}
+
+// Keeps the bits that were shifted out.
+fn rest_step(recipe: Recipe) -> Step {
+  bits = recipe.word.bits
+  if recipe.product_words == 3 {
+    :assign(:rest, 2 * bits, [:joined(recipe.shift - bits, bits)])
+  } else {
+    :assign(:rest, recipe.type_of(:product).bits, [:low_bits(:t, recipe.shift)])
+  }
+}
+
+// The terms of |x| * multiplier + addend that aren't zero.
+fn product_terms(
+  word: Word,
+  multiplier: Natural,
+  addend: Natural,
+  negative_addend: Natural,
+) -> List<Term> {
+  var terms = times(word, multiplier)
+  if word.is_signed and negative_addend != addend {
+    terms.push(:by_sign(negative_addend, addend))
+  } else if not addend.is_zero() {
+    terms.push(:constant(addend))
+  }
+
+  terms
+}
+
+fn times(word: Word, factor: Natural) -> List<Term> {
+  match factor.to_int() {
+    some(0) => []
+    some(1) => [:variable(magnitude_name(word))]
+    else => [:times(magnitude_name(word), factor)]
+  }
+}
+
+fn magnitude_name(word: Word) -> Name {
+  if word.is_signed { :n } else { :x }
+}
+
+fn shifted(name: Name, shift: Size) -> Term {
+  if shift == 0 { :variable(name) } else { :shifted(name, shift) }
+}
