@@ -5,6 +5,8 @@ import ./recipe { Recipe }
 import ./words { two_to }
 
 pub fn steps(recipe: Recipe) -> List<Text> {
+  proved require recipe.misfit() is none
+
   program = Program.of(recipe)
   ending: Text = if program.restores_sign { "return -y if x < 0 else y" } else { "return y" }
   body = program.steps.map(statement) + [ending]

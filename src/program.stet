@@ -1,4 +1,8 @@
 // A recipe as the lines that the user is shown. listing.stet only spells them out.
+part proofs/program
+
+import big { power }
+import ./machine { Variable, Variables }
 import ./recipe { Recipe }
 import ./scaling { Natural }
 import ./words { Word }
@@ -23,25 +27,46 @@ pub type Step =
 // Takes x and returns y, which gets the sign of x if `restores_sign` is set.
 pub data Program { word: Word, steps: List<Step>, restores_sign: Bool }
 
-pub fn Program.of(recipe: Recipe) -> Program {
-  var steps = List<Step>()
-  if recipe.word.is_signed { steps.push(:assign(:n, recipe.word.bits, [:magnitude])) }
-
-  // No machine has a three-word product, so it's worked out in two parts of two words each.
-  if recipe.product_words == 3 {
-    steps.push(low_step(recipe))
-    steps.push(high_step(recipe))
+// The lines give just what the recipe does, and overflow just where it does. So a proof or a
+// counterexample for a recipe is one for its lines too.
+pub spec fn follows(program: Program, recipe: Recipe, x: Int) -> Bool {
+  if recipe.all_fit(x) {
+    machine.run(program, x) returns output and output == recipe.value_at(:output, x)
   } else {
-    steps.push(product_step(recipe))
+    machine.run(program, x) fails :overflow
+  }
+}
+
+pub fn Program.of(recipe: Recipe) -> Program {
+  proved require recipe.misfit() is none
+  claim result.word == recipe.word
+  claim every x in recipe.word.range().low.value()..=recipe.word.range().high.value() {
+    follows(result, recipe, x)
   }
 
-  steps.push(scaled_step(recipe))
-  if not recipe.tie.is_zero() {
-    steps.push(rest_step(recipe))
-    steps.push(:round_to_even(recipe.tie))
+  steps =
+    magnitude_steps(recipe.word) + product_steps(recipe) + [scaled_step(recipe)] + tie_steps(recipe)
+  program = Program { word: recipe.word, steps, restores_sign: recipe.word.is_signed }
+  prove every x in recipe.word.range().low.value()..=recipe.word.range().high.value() {
+    follows(program, recipe, x)
+  } by {
+    steps_follow_recipe(program, recipe, x)
   }
 
-  Program { word: recipe.word, steps, restores_sign: recipe.word.is_signed }
+  program
+}
+
+fn magnitude_steps(word: Word) -> List<Step> {
+  if word.is_signed { [:assign(:n, word.bits, [:magnitude])] } else { [] }
+}
+
+// No machine has a three-word product, so it's worked out in two parts of two words each.
+fn product_steps(recipe: Recipe) -> List<Step> {
+  if recipe.product_words == 3 {
+    [low_step(recipe), high_step(recipe)]
+  } else {
+    [product_step(recipe)]
+  }
 }
 
 fn product_step(recipe: Recipe) -> Step {
@@ -87,6 +112,10 @@ fn scaled_step(recipe: Recipe) -> Step {
   }
 
   :assign(:y, recipe.word.bits, times(recipe.word, recipe.whole) + [quotient])
+}
+
+fn tie_steps(recipe: Recipe) -> List<Step> {
+  if recipe.tie.is_zero() { [] } else { [rest_step(recipe), :round_to_even(recipe.tie)] }
 }
 
 // Keeps the bits that were shifted out.

@@ -38,11 +38,14 @@ pub fn Recipe.type_of(self, value: Value) -> IntegerType {
   }
 }
 
+pub spec fn Recipe.addend_at(self, x: Int) -> Int {
+  if x < 0 { @negative_addend.value() } else { @addend.value() }
+}
+
 pub spec fn Recipe.product_at(self, x: Int) -> Int {
   claim result >= 0
 
-  addend = if x < 0 { @negative_addend } else { @addend }
-  max(x, -x) * @multiplier.value() + addend.value()
+  max(x, -x) * @multiplier.value() + @addend_at(x)
 }
 
 pub spec fn Recipe.scaled_at(self, x: Int) -> Int {
@@ -129,8 +132,19 @@ pub table Misfit | message: Str {
   tie            | "the tie threshold has to fit in the bits that are shifted out, which may be two words at most"
 }
 
+pub spec fn Recipe.fits_machine(self) -> Bool {
+  bits = @word.bits
+  @shift < @product_words * bits
+    and (@product_words < 3 or @shift >= bits)
+    and @multiplier.value() < power(2, if @product_words == 3 { 2 * bits } else { bits })
+    and max(@addend.value(), @negative_addend.value()) < power(2, @product_words * bits)
+    and @whole.value() < power(2, bits)
+    and @tie.value() < power(2, @shift)
+    and (@tie.value() == 0 or @shift <= 2 * bits)
+}
+
 pub fn Recipe.misfit(self) -> Misfit? {
-  claim if result is none { @tie.value() < power(2, @shift) }
+  claim (result is none) == @fits_machine()
 
   product = @type_of(:product)
   multiplier = IntegerType { bits: max(1, @product_words - 1) * @word.bits }
@@ -142,17 +156,4 @@ pub fn Recipe.misfit(self) -> Misfit? {
   if @tie.compare(two_to(@shift)) >= 0 { return :tie }
   if not @tie.is_zero() and @shift > 2 * @word.bits { return :tie }
   none
-}
-
-// No machine has a three-word product, so it's worked out in two parts of two words each. They
-// can't overflow if the product doesn't, and hold its lowest word and the rest. `base` is 2^bits.
-pub proof fn product_splits(base: Int, n: Int, multiplier: Int, addend: Int) {
-  require 0 <= n < base, multiplier >= 0, addend >= 0
-  require n * multiplier + addend < base * base * base
-
-  spec product = n * multiplier + addend
-  spec low = n * (multiplier % base) + addend % base
-  spec high = n * (multiplier / base) + addend / base + low / base
-  claim 0 <= low < base * base and 0 <= high < base * base
-  claim product == high * base + low % base
 }

@@ -130,6 +130,8 @@ fn acceptance(accepted: Accepted, reach: Reach?) -> Text {
 }
 
 fn steps(recipe: Recipe) -> Text {
+  proved require recipe.misfit() is none
+
   section(
     "Recipe (each line is worked out at the width of its widest variable)",
     listing.steps(recipe),

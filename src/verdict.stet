@@ -40,8 +40,10 @@ pub type Counterexample {
   } else {
     @recipe.all_fit(@input.value())
   }
+  claim @recipe.misfit() is none
 
 fn Counterexample.at(x: Integer, scaling: Scaling, recipe: Recipe) -> Counterexample? {
+  proved require recipe.misfit() is none
   claim (result is none) == is_right(recipe, scaling, x.value())
   claim if result is some(found) {
     found.input == x and found.scaling == scaling and found.recipe == recipe
