@@ -1,6 +1,7 @@
 // The inequalities that an accepted recipe rests on, and the cases to test a port of it with.
 import big { Integer }
 import unicode
+import ./bounds { Corner, ErrorBound }
 import ./formula { Share }
 import ./ranges
 import ./recipe { Value }
@@ -11,7 +12,7 @@ import ./verdict { Accepted }
 
 pub fn error_bounds(accepted: Accepted) -> List<Text> {
   var lines: List<Text> = ["A bound that holds at a staircase's corners holds all along it."]
-  for section in accepted.sections { lines += [""] + section_bounds(accepted, section) }
+  for bound in accepted.error_bounds { lines += [""] + section(bound) }
   lines
 }
 
@@ -21,16 +22,11 @@ table subject(share: Share) -> Str {
   :upper_half => "(|answer| + 1) // 2"
 }
 
-fn section_bounds(accepted: Accepted, section: Section) -> List<Text> {
-  Section { track, staircase } = section
-  magnitudes = track.magnitudes(accepted.problem.range)
-  exact = track.exact_line(accepted.problem.scaling)
-  actual = track.recipe_line(accepted.recipe)
-
+fn section(bound: ErrorBound) -> List<Text> {
+  ErrorBound { section: Section { track, staircase }, magnitudes, exact, actual } = bound
   var rows: List<List<Text>> = [["corner n", "k", "r", "e"]]
-  for n in ranges.ascending(staircase.corners()) {
-    step = staircase.line.divide(n).quotient
-    rows.push(["{n}", "{step}", "{exact.divide(n).remainder}", "{actual.divide(n).remainder}"])
+  for Corner { n, step, exact_remainder, actual_remainder } in bound.corners() {
+    rows.push(["{n}", "{step}", "{exact_remainder}", "{actual_remainder}"])
   }
 
   [
@@ -81,7 +77,8 @@ pub fn test_cases(accepted: Accepted) -> List<Sample> {
   }
 
   problem = accepted.problem
-  centers = problem.decisive_inputs(accepted.sections) + [Integer.from_int(0)]
+  centers = problem.decisive_inputs(accepted.error_bounds.map(bound => bound.section))
+    + [Integer.from_int(0)]
   var samples = List<Sample>()
   for input in ranges.ascending(centers.flat_map(x => [x.sub_int(1), x, x.add_int(1)])) {
     if problem.range.has(input) {

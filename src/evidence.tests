@@ -1,4 +1,6 @@
+import ./finder
 import ./helpers { plain_recipe, problem_of }
+import ./words { IntegerType }
 
 fn tenths() -> Accepted {
   :accepted(accepted) = verdict.judge(
@@ -20,6 +22,25 @@ test "the error is bounded at each corner" {
             1019  101  9  2047
             1020  102  0   204
     """
+}
+
+test "there's a section for each sign and each half, with its own span" {
+  problem = problem_of(7, 6, :half_even, -100, 90)
+  :found(accepted) =
+    finder.find(problem, IntegerType { bits: 8, is_signed: true }, 3) else panic("the answers fit")
+  expect error_bounds(accepted)
+      .filter(line => line.starts_with("For") or line.contains(" is k"))
+      .join("\n")
+    == """
+      For n = x from 0 to 90:
+        |answer| // 2 is k = (7*n + 3) // 12
+      For n = x from 0 to 90:
+        (|answer| + 1) // 2 is k = (7*n + 8) // 12
+      For n = -x from 1 to 100:
+        |answer| // 2 is k = (7*n + 3) // 12
+      For n = -x from 1 to 100:
+        (|answer| + 1) // 2 is k = (7*n + 8) // 12
+      """
 }
 
 expect size_bounds(tenths()) == ["t <= 210740 < 2^32", "y <= 102 < 2^32"]

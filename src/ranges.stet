@@ -23,6 +23,8 @@ pub fn Range.nearest(self, x: Integer) -> Integer {
 
 // Sorts the numbers, and drops repeats.
 pub fn ascending(take numbers: List<Integer>) -> List<Integer> {
+  claim every number: Integer { result.has(number) == (old numbers).has(number) }
+
   numbers.sort_with((a, b) => a.compare(b) < 0)
   numbers.dedup()
   numbers

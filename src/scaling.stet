@@ -22,6 +22,15 @@ pub spec fn Scaling.is_answer(self, x: Int, y: Int) -> Bool {
   big.is_rounded_quotient(y, x * @numerator.value(), @denominator.value(), @rounding.mode)
 }
 
+// That answer, which is one of the two integers around the fraction.
+pub spec fn Scaling.rounded(self, x: Int) -> Int {
+  claim @is_answer(x, result)
+  claim if x < 0 { result <= 0 } else { result >= 0 }
+
+  below = (x * @numerator.value()).floor_div(@denominator.value())
+  if @is_answer(x, below) { below } else { below + 1 }
+}
+
 // Works out the answer the slow way, by dividing.
 pub fn Scaling.answer(self, x: Integer) -> Integer {
   claim @is_answer(x.value(), result.value())

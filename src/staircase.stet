@@ -47,7 +47,26 @@ pub fn Staircase.corners(self) -> List<Integer> {
 
 // Whether the line has this remainder at both `ends`, and one more period either way would leave
 // the range.
-fn are_outermost(line: Line, remainder: Integer, ends: Range, range: Range) -> Bool {
+spec fn are_outermost(line: Line, remainder: Int, ends: Range, range: Range) -> Bool {
+  first = ends.low.value()
+  last = ends.high.value()
+  range.covers(first)
+    and range.covers(last)
+    and line.excess(first, line.at(first)) == remainder
+    and line.excess(last, line.at(last)) == remainder
+    and first - line.divisor.value() < range.low.value()
+    and last + line.divisor.value() > range.high.value()
+}
+
+// Whether the corners really are the corners for this range.
+pub spec fn Staircase.has_corners_of(self, range: Range) -> Bool {
+  are_outermost(@line, 0, @tight, range)
+    and are_outermost(@line, @line.divisor.value() - 1, @loose, range)
+    and @tight.low.value() <= @loose.high.value()
+    and @loose.low.value() <= @tight.high.value()
+}
+
+fn has_outermost(line: Line, remainder: Integer, ends: Range, range: Range) -> Bool {
   range.has(ends.low)
     and range.has(ends.high)
     and line.divide(ends.low).remainder.compare(remainder) == 0
@@ -56,10 +75,11 @@ fn are_outermost(line: Line, remainder: Integer, ends: Range, range: Range) -> B
     and ends.high.add(line.divisor).compare(range.high) > 0
 }
 
-// Whether the corners really are the corners for this range.
 pub fn Staircase.spans(self, range: Range) -> Bool {
-  are_outermost(@line, Integer.from_int(0), @tight, range)
-    and are_outermost(@line, @line.divisor.sub_int(1), @loose, range)
+  claim result == @has_corners_of(range)
+
+  has_outermost(@line, Integer.from_int(0), @tight, range)
+    and has_outermost(@line, @line.divisor.sub_int(1), @loose, range)
     and @tight.low.compare(@loose.high) <= 0
     and @loose.low.compare(@tight.high) <= 0
 }
@@ -79,7 +99,7 @@ pub fn Staircase.meets(self, other: Line) -> Bool {
 
 // A line that agrees with a staircase at its corners agrees with it at every input in the range.
 pub proof fn corners_decide(staircase: Staircase, range: Range, other: Line, x: Int) {
-  require staircase.spans(range), staircase.is_met_by(other), range.covers(x)
+  require staircase.has_corners_of(range), staircase.is_met_by(other), range.covers(x)
   claim other.at(x) == staircase.line.at(x)
 
   line = staircase.line

@@ -13,11 +13,16 @@ pub data Problem { scaling: Scaling, range: Range }
 // The inputs of one sign, and the share of their answers that's compared.
 pub data Track { is_negative: Bool, share: Share }
 
-// The magnitudes of this track's inputs, of which there may be none.
+// Whether these are the magnitudes of the track's inputs, of which there may be none.
+pub spec fn Track.has_magnitudes(self, range: Range, magnitudes: Range) -> Bool {
+  magnitudes.low.value()
+      == (if @is_negative { max(-range.high.value(), 1) } else { max(range.low.value(), 0) })
+    and magnitudes.high.value()
+      == if @is_negative { -range.low.value() } else { range.high.value() }
+}
+
 pub fn Track.magnitudes(self, range: Range) -> Range {
-  claim result.low.value()
-    == if @is_negative { max(-range.high.value(), 1) } else { max(range.low.value(), 0) }
-  claim result.high.value() == if @is_negative { -range.low.value() } else { range.high.value() }
+  claim @has_magnitudes(range, result)
 
   least = Integer.from_int(if @is_negative { 1 } else { 0 })
   side = if @is_negative { Range { low: range.high.neg(), high: range.low.neg() } } else { range }

@@ -3,7 +3,9 @@
 part proofs/verdict
 
 import big { Integer }
-import ./formula { Formula, Share }
+import ./bounds { ErrorBound }
+import ./formula { Share }
+import ./ranges { Range }
 import ./recipe { Misfit, Recipe, Value }
 import ./scaling { Scaling }
 import ./staircase
@@ -17,7 +19,7 @@ pub spec fn is_right(recipe: Recipe, scaling: Scaling, x: Int) -> Bool {
 pub type Accepted {
   pub readonly problem: Problem,
   pub readonly recipe: Recipe,
-  pub readonly sections: List<Section>,
+  pub readonly error_bounds: List<ErrorBound>,
 }
   // An accepted recipe gives the exactly rounded answer throughout the range, with no overflow.
   claim every x in @problem.range.low.value()..=@problem.range.high.value() {
@@ -25,6 +27,11 @@ pub type Accepted {
   }
   // Its constants and its shift fit the machine.
   claim @recipe.misfit() is none
+  // Each error bound is true all along its span, and between them they leave out no input.
+  claim every bound in @error_bounds { bound.is_true_of(@problem, @recipe) }
+  claim every x in @problem.range.low.value()..=@problem.range.high.value() {
+    bounds.cover(@error_bounds, x)
+  }
 
 // `overflow` is the first value that doesn't fit. If they all fit, the answer is wrong.
 pub type Counterexample {
@@ -79,7 +86,7 @@ pub fn judge(problem: Problem, recipe: Recipe) -> Verdict {
 
   if recipe.misfit() is some(misfit) { return :misfit(misfit) }
 
-  sections = problem.survey(has_ties(problem.scaling, recipe))
+  sections = problem.survey(bounds.has_ties(problem, recipe))
   for x in problem.decisive_inputs(sections) {
     if problem.range.has(x) and Counterexample.at(x, problem.scaling, recipe) is some(found) {
       return :refuted(found)
@@ -90,34 +97,33 @@ pub fn judge(problem: Problem, recipe: Recipe) -> Verdict {
   :accepted(accepted)
 }
 
-fn has_ties(scaling: Scaling, recipe: Recipe) -> Bool {
-  scaling.has_even_ties() or not recipe.tie.is_zero()
-}
-
-// Whether the section's corners are real, and both lines pass through them.
-fn settles(section: Section, problem: Problem, recipe: Recipe) -> Bool {
-  section.staircase.spans(section.track.magnitudes(problem.range))
-    and section.staircase.meets(section.track.exact_line(problem.scaling))
-    and section.staircase.meets(section.track.recipe_line(recipe))
-}
-
 fn Accepted.checked(problem: Problem, recipe: Recipe, sections: [Section]) -> Accepted? {
   require recipe.misfit() is none
   claim if result is some(found) { found.problem == problem and found.recipe == recipe }
 
-  needed = survey.tracks(problem.range, has_ties(problem.scaling, recipe))
-  is_proof = needed.all(track => sections.any(section => section.track == track))
-    and sections.all(section => settles(section, problem, recipe))
+  var error_bounds = List<ErrorBound>()
+  for section in sections {
+    error_bounds.push(try ErrorBound.checked(section, problem, recipe))
+  }
+
+  needed = survey.tracks(problem.range, bounds.has_ties(problem, recipe))
+  is_proof = needed.all(track => error_bounds.any(bound => bound.section.track == track))
     and recipe.first_overflow(problem.range.low) is none
     and recipe.first_overflow(problem.range.high) is none
   if not is_proof { return none }
 
   prove every x in problem.range.low.value()..=problem.range.high.value() {
+    bounds.cover(error_bounds, x)
+  } by {
+    tracks_cover(problem.range, bounds.has_ties(problem, recipe), error_bounds, x)
+  }
+
+  prove every x in problem.range.low.value()..=problem.range.high.value() {
     is_right(recipe, problem.scaling, x)
   } by {
     ends_decide_overflow(recipe, problem.range.low.value(), problem.range.high.value(), x)
-    sections_decide_answer(problem, recipe, sections, x)
+    bounds_decide_answer(problem, recipe, error_bounds, x)
   }
 
-  Accepted { problem, recipe, sections }
+  Accepted { problem, recipe, error_bounds }
 }

@@ -15,51 +15,56 @@ proof fn ends_decide_overflow(recipe: Recipe, low: Int, high: Int, x: Int) {
   values_grow(recipe, x, if x < 0 { low } else { high })
 }
 
-proof fn section_decides_share(
-  problem: Problem,
-  recipe: Recipe,
-  sections: [Section],
-  share: Share,
-  x: Int,
-) {
-  require problem.range.covers(x), recipe.misfit() is none
-  require (share != :all_of_it) == has_ties(problem.scaling, recipe)
-  require every section in sections { settles(section, problem, recipe) }
-  require every track in survey.tracks(problem.range, has_ties(problem.scaling, recipe)) {
-    any section in sections { section.track == track }
+proof fn tracks_cover(range: Range, has_ties: Bool, error_bounds: [ErrorBound], x: Int) {
+  require range.covers(x)
+  require every track in survey.tracks(range, has_ties) {
+    any bound in error_bounds { bound.section.track == track }
   }
 
-  claim share.part_of(Formula.of_scaling(problem.scaling, x < 0).at(max(x, -x)))
-    == share.part_of(recipe.magnitude_at(x))
+  claim bounds.cover(error_bounds, x)
 
-  track = Track { is_negative: x < 0, share }
-  n = max(x, -x)
-  prove any section in sections { section.track == track }
-  if sections.first_where(each => each.track == track) is some(section) {
-    exact = track.exact_line(problem.scaling)
-    actual = track.recipe_line(recipe)
-    staircase.corners_decide(section.staircase, track.magnitudes(problem.range), exact, n)
-    staircase.corners_decide(section.staircase, track.magnitudes(problem.range), actual, n)
-    Formula.of_scaling(problem.scaling, x < 0).line_gives_share(share, exact, n)
-    Formula.of_recipe(recipe, x < 0).line_gives_share(share, actual, n)
-    formula.formula_gives_output(recipe, x)
+  prove every share: Share {
+    if (share != :all_of_it) == has_ties {
+      survey.tracks(range, has_ties).has(Track { is_negative: x < 0, share })
+    }
   }
 }
 
-proof fn sections_decide_answer(problem: Problem, recipe: Recipe, sections: [Section], x: Int) {
-  require problem.range.covers(x), recipe.misfit() is none
-  require every section in sections { settles(section, problem, recipe) }
-  require every track in survey.tracks(problem.range, has_ties(problem.scaling, recipe)) {
-    any section in sections { section.track == track }
-  }
+proof fn bound_decides_share(
+  problem: Problem,
+  recipe: Recipe,
+  error_bounds: [ErrorBound],
+  share: Share,
+  x: Int,
+) {
+  require problem.range.covers(x), bounds.has_track(error_bounds, x, share)
+  require every bound in error_bounds { bound.is_true_of(problem, recipe) }
 
+  spec answer = problem.scaling.rounded(x)
+  claim share.part_of(max(answer, -answer)) == share.part_of(recipe.magnitude_at(x))
+
+  track = Track { is_negative: x < 0, share }
+  if error_bounds.first_where(each => each.section.track == track) is some(bound) {
+    prove bound.holds_at(problem, recipe, max(x, -x))
+  }
+}
+
+proof fn bounds_decide_answer(
+  problem: Problem,
+  recipe: Recipe,
+  error_bounds: [ErrorBound],
+  x: Int,
+) {
+  require problem.range.covers(x), bounds.cover(error_bounds, x)
+  require every bound in error_bounds { bound.is_true_of(problem, recipe) }
   claim problem.scaling.is_answer(x, recipe.value_at(:output, x))
 
-  formula.formula_gives_answer(problem.scaling, x < 0, max(x, -x))
-  if has_ties(problem.scaling, recipe) {
-    section_decides_share(problem, recipe, sections, :lower_half, x)
-    section_decides_share(problem, recipe, sections, :upper_half, x)
+  if bounds.has_track(error_bounds, x, :all_of_it) {
+    bound_decides_share(problem, recipe, error_bounds, :all_of_it, x)
   } else {
-    section_decides_share(problem, recipe, sections, :all_of_it, x)
+    bound_decides_share(problem, recipe, error_bounds, :lower_half, x)
+    bound_decides_share(problem, recipe, error_bounds, :upper_half, x)
   }
+
+  prove recipe.value_at(:output, x) == problem.scaling.rounded(x)
 }
