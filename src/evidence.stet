@@ -3,11 +3,11 @@ import big { Integer }
 import unicode
 import ./bounds { Corner, ErrorBound }
 import ./formula { Share }
-import ./ranges
+import ./ranges { Range }
 import ./recipe { Value }
 import ./search/search { Sample }
 import ./staircase { Line }
-import ./survey { Section }
+import ./survey { Problem, Section }
 import ./verdict { Accepted }
 
 pub fn error_bounds(accepted: Accepted) -> List<Text> {
@@ -59,12 +59,19 @@ pub fn size_bounds(accepted: Accepted) -> List<Text> {
   [size_bound(accepted, product, :product), size_bound(accepted, "y", :scaled)]
 }
 
-// A value grows with the input's magnitude, so it's largest at an end of the range.
 fn size_bound(accepted: Accepted, name: Str, value: Value) -> Text {
-  at_low = accepted.recipe.compute(value, accepted.problem.range.low)
-  at_high = accepted.recipe.compute(value, accepted.problem.range.high)
-  largest = if at_low.compare(at_high) > 0 { at_low } else { at_high }
-  "{name} <= {largest} < 2^{accepted.recipe.type_of(value).bits}"
+  "{name} <= {accepted.largest(value)} < 2^{accepted.recipe.type_of(value).bits}"
+}
+
+spec fn has_case(samples: [Sample], x: Int) -> Bool {
+  any sample in samples { sample.input.value() == x }
+}
+
+// Whether x and its two neighbors are all tested, as far as they're in the range.
+spec fn surround(samples: [Sample], range: Range, x: Int) -> Bool {
+  every near in x - 1..=x + 1 {
+    if range.covers(near) { has_case(samples, near) }
+  }
 }
 
 // The corners and ends, which catch wrong constants, and their neighbors and those of zero, which
@@ -76,17 +83,49 @@ pub fn test_cases(accepted: Accepted) -> List<Sample> {
       and accepted.problem.scaling.is_answer(sample.input.value(), sample.answer.value())
   }
 
-  problem = accepted.problem
-  centers = problem.decisive_inputs(accepted.error_bounds.map(bound => bound.section))
-    + [Integer.from_int(0)]
+  // They surround zero, both ends, and every corner of every error bound, on either side of zero.
+  spec range = accepted.problem.range
+  claim surround(result, range, 0)
+  claim surround(result, range, range.low.value()) and surround(result, range, range.high.value())
+  claim every bound in accepted.error_bounds {
+    every corner in bound.section.staircase.corners() {
+      surround(result, range, formula.signed(bound.section.track.is_negative, corner.value()))
+    }
+  }
+
+  sections = accepted.error_bounds.map(bound => bound.section)
+  cases_around(accepted.problem, accepted.problem.decisive_inputs(sections) + [Integer.from_int(0)])
+}
+
+fn cases_around(problem: Problem, centers: [Integer]) -> List<Sample> {
+  claim every sample in result {
+    problem.range.covers(sample.input.value())
+      and problem.scaling.is_answer(sample.input.value(), sample.answer.value())
+  }
+
+  claim every center in centers { surround(result, problem.range, center.value()) }
+
+  inputs = ranges.ascending(with_neighbors(centers))
   var samples = List<Sample>()
-  for input in ranges.ascending(centers.flat_map(x => [x.sub_int(1), x, x.add_int(1)])) {
+  for at, input in inputs {
+    invariant every done in inputs[..at] {
+      if problem.range.covers(done.value()) { has_case(samples, done.value()) }
+    }
+
     if problem.range.has(input) {
       samples.push(Sample { input, answer: problem.scaling.answer(input) })
     }
   }
 
   samples
+}
+
+fn with_neighbors(centers: [Integer]) -> List<Integer> {
+  claim every center in centers {
+    every near in center.value() - 1..=center.value() + 1 { ranges.is_among(near, result) }
+  }
+
+  centers.map(x => x.sub_int(1)) + centers + centers.map(x => x.add_int(1))
 }
 
 pub fn test_table(accepted: Accepted) -> List<Text> {

@@ -21,6 +21,10 @@ pub fn Range.nearest(self, x: Integer) -> Integer {
   if x.compare(@low) < 0 { @low } else if x.compare(@high) > 0 { @high } else { x }
 }
 
+pub spec fn is_among(x: Int, numbers: [Integer]) -> Bool {
+  any number in numbers { number.value() == x }
+}
+
 // Sorts the numbers, and drops repeats.
 pub fn ascending(take numbers: List<Integer>) -> List<Integer> {
   claim every number: Integer { result.has(number) == (old numbers).has(number) }

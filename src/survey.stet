@@ -65,6 +65,18 @@ pub fn tracks(range: Range, has_ties: Bool) -> List<Track> {
 // A track, and the staircase that Go says its exact answers make.
 pub data Section { track: Track, staircase: Staircase }
 
+pub spec fn Section.has_corners_in(self, inputs: [Integer]) -> Bool {
+  every corner in @staircase.corners() {
+    ranges.is_among(formula.signed(@track.is_negative, corner.value()), inputs)
+  }
+}
+
+fn Section.corner_inputs(self) -> List<Integer> {
+  claim @has_corners_in(result)
+
+  @staircase.corners().map(corner => @track.input(corner))
+}
+
 pub fn Problem.survey(self, has_ties: Bool) -> List<Section> {
   tracks(@range, has_ties).map(track => {
     Section {
@@ -76,9 +88,15 @@ pub fn Problem.survey(self, has_ties: Bool) -> List<Section> {
 
 // The corners, where a recipe's error matters most, and the ends, where its values are largest.
 pub fn Problem.decisive_inputs(self, sections: [Section]) -> List<Integer> {
+  claim result.has(@range.low) and result.has(@range.high)
+  claim every section in sections { section.has_corners_in(result) }
+
   var inputs: List<Integer> = [@range.low, @range.high]
-  for section in sections {
-    for corner in section.staircase.corners() { inputs.push(section.track.input(corner)) }
+  for at, section in sections {
+    invariant inputs.has(@range.low) and inputs.has(@range.high)
+    invariant every done in sections[..at] { done.has_corners_in(inputs) }
+
+    inputs += section.corner_inputs()
   }
 
   ranges.ascending(inputs)

@@ -33,6 +33,27 @@ pub type Accepted {
     bounds.cover(@error_bounds, x)
   }
 
+// The product and y grow with the input's magnitude, so each is largest at an end of the range.
+pub fn Accepted.largest(self, value: Value) -> Integer {
+  require value is :product | :scaled
+
+  spec low = @problem.range.low.value()
+  spec high = @problem.range.high.value()
+  claim every x in low..=high { @recipe.value_at(value, x) <= result.value() }
+  claim result.value() == max(@recipe.value_at(value, low), @recipe.value_at(value, high))
+  claim if low <= high { @recipe.type_of(value).holds(result.value()) }
+
+  at_low = @recipe.compute(value, @problem.range.low)
+  at_high = @recipe.compute(value, @problem.range.high)
+  prove every x in low..=high {
+    @recipe.value_at(value, x) <= max(at_low.value(), at_high.value())
+  } by {
+    values_grow(@recipe, x, if x < 0 { low } else { high })
+  }
+
+  if at_low.compare(at_high) > 0 { at_low } else { at_high }
+}
+
 // `overflow` is the first value that doesn't fit. If they all fit, the answer is wrong.
 pub type Counterexample {
   pub readonly scaling: Scaling,
