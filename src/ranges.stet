@@ -18,6 +18,10 @@ pub fn Range.is_empty(self) -> Bool {
 }
 
 pub fn Range.nearest(self, x: Integer) -> Integer {
+  claim if @low.value() <= @high.value() {
+    result.value() == min(max(x.value(), @low.value()), @high.value())
+  }
+
   if x.compare(@low) < 0 { @low } else if x.compare(@high) > 0 { @high } else { x }
 }
 
@@ -36,6 +40,8 @@ pub fn ascending(take numbers: List<Integer>) -> List<Integer> {
 
 // The middle of two numbers, rounded toward the first.
 pub fn halfway(from: Integer, to: Integer) -> Integer {
-  distance = to.sub(from)
-  from.add(distance.abs().shr(1).mul_int(distance.sign()))
+  claim result.value() == from.value() + (to.value() - from.value()) / 2
+
+  half = to.sub(from).magnitude.shr(1).to_integer()
+  if to.compare(from) < 0 { from.sub(half) } else { from.add(half) }
 }

@@ -21,11 +21,13 @@ pub type Report =
   | unproved
   | undecided
 
-// The wider range that comes with a recipe is for that recipe, fraction and rounding.
+// The wider range that comes with a recipe is the widest for that recipe, fraction and rounding.
 pub spec fn Report.has_its_own_reach(self) -> Bool {
   match self {
-    :accepted(accepted, some(reach)) => reach.is_about(accepted.problem, accepted.recipe)
-    :refuted(problem, found, some(reach)) => reach.is_about(problem, found.recipe)
+    :accepted(accepted, some(reach)) =>
+      reach.is_about(accepted.problem, accepted.recipe) and reach.is_widest_for(accepted.problem)
+    :refuted(problem, found, some(reach)) =>
+      reach.is_about(problem, found.recipe) and reach.is_widest_for(problem)
     else => true
   }
 }
