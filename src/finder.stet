@@ -14,6 +14,27 @@ pub type Finding =
   | nothing
   | unproved  // Go's candidate wasn't accepted.
 
+// Whether an end of the range really has this answer, which the word can't hold, and `last_fit` is
+// where the answers stop fitting on the way out to it.
+pub spec fn shows_overflow(
+  problem: Problem,
+  word: Word,
+  sample: Sample,
+  last_fit: Integer,
+) -> Bool {
+  (sample.input == problem.range.low or sample.input == problem.range.high)
+    and problem.scaling.is_answer(sample.input.value(), sample.answer.value())
+    and not word.holds(sample.answer.value())
+    and is_last_fit(problem.scaling, word, sample.input.value(), last_fit.value())
+}
+
+spec fn is_last_fit(scaling: Scaling, word: Word, too_far: Int, x: Int) -> Bool {
+  next = if too_far < 0 { x - 1 } else { x + 1 }
+  (too_far < x <= 0 or 0 <= x < too_far)
+    and word.holds(scaling.rounded(x))
+    and not word.holds(scaling.rounded(next))
+}
+
 // Uses the narrowest product that works.
 pub fn find(problem: Problem, word: Word, max_product_words: ProductWords) -> Finding {
   // What's found is for the problem and the machine that were asked about.
@@ -21,6 +42,10 @@ pub fn find(problem: Problem, word: Word, max_product_words: ProductWords) -> Fi
     accepted.problem == problem
       and accepted.recipe.word == word
       and accepted.recipe.product_words <= max_product_words
+  }
+
+  claim if result is :answer_overflows(sample, last_fit) {
+    shows_overflow(problem, word, sample, last_fit)
   }
 
   scaling = problem.scaling
@@ -48,10 +73,18 @@ pub fn find(problem: Problem, word: Word, max_product_words: ProductWords) -> Fi
 
 // Searches from zero toward an input whose answer overflows.
 fn last_input_that_fits(scaling: Scaling, word: Word, too_far: Integer) -> Integer {
+  proved require not word.holds(scaling.rounded(too_far.value()))
+  claim is_last_fit(scaling, word, too_far.value(), result.value())
+
   var good = Integer.from_int(0), bad = too_far
   loop {
+    invariant word.holds(scaling.rounded(good.value()))
+      and not word.holds(scaling.rounded(bad.value()))
+    invariant too_far.value() <= bad.value() < good.value() <= 0
+      or 0 <= good.value() < bad.value() <= too_far.value()
+
     middle = ranges.halfway(good, bad)
-    if middle == good { return good }
+    if middle.compare(good) == 0 { return good }
     if word.has(scaling.answer(middle)) { good = middle } else { bad = middle }
   }
 }

@@ -156,6 +156,14 @@ fn run(options: Options) -> Report {
       and not verdict.is_right(found.recipe, problem.scaling, found.input.value())
   }
 
+  // If an answer is said to overflow the user's word, it does.
+  claim if result is :answer_overflows(sample, last_fit, word) {
+    options.command is :find(fraction, _)
+      and options.poses(options.problem(fraction))
+      and options.names(word)
+      and finder.shows_overflow(options.problem(fraction), word, sample, last_fit)
+  }
+
   claim result.has_its_own_reach()
 
   word = options.word()

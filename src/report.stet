@@ -35,6 +35,10 @@ pub spec fn Report.has_its_own_reach(self) -> Bool {
 pub fn of_finding(finding: Finding, word: Word, max_product_words: ProductWords) -> Report {
   claim (result is :accepted(_, _)) == (finding is :found(_))
   claim if result is :accepted(accepted, _) { finding == :found(accepted) }
+  claim if result is :answer_overflows(sample, last_fit, named) {
+    finding == :answer_overflows(sample, last_fit) and named == word
+  }
+
   claim result is not :refuted(_, _, _) and result.has_its_own_reach()
 
   match finding {
@@ -49,7 +53,7 @@ pub fn of_verdict(problem: Problem, verdict: Verdict) -> Report {
   claim (result is :accepted(_, _)) == (verdict is :accepted(_))
   claim if result is :accepted(accepted, _) { verdict == :accepted(accepted) }
   claim if result is :refuted(asked, found, _) { asked == problem and verdict == :refuted(found) }
-  claim result.has_its_own_reach()
+  claim result is not :answer_overflows(_, _, _) and result.has_its_own_reach()
 
   match verdict {
     :accepted(accepted) => :accepted(accepted, reach.measure(accepted.problem, accepted.recipe))

@@ -33,10 +33,12 @@ pub spec fn Scaling.rounded(self, x: Int) -> Int {
 
 // Works out the answer the slow way, by dividing.
 pub fn Scaling.answer(self, x: Integer) -> Integer {
-  claim @is_answer(x.value(), result.value())
+  claim @is_answer(x.value(), result.value()) and result.value() == @rounded(x.value())
 
-  x.mul(@numerator).div_rounded(@denominator, @rounding.mode)
+  answer = x.mul(@numerator).div_rounded(@denominator, @rounding.mode)
     else panic("the denominator is positive")
+  proof @answer_is_unique(x.value(), answer.value(), @rounded(x.value()))
+  answer
 }
 
 pub proof fn Scaling.answer_is_unique(self, x: Int, first: Int, second: Int) {
