@@ -1,8 +1,8 @@
 #!/usr/bin/env python3
 """Reads the built program's reports as a user would, and checks them with Python's own numbers.
 
-The proofs stop short of the printed text, so this runs each recipe just as it's printed, and
-works out each inequality, test case and counterexample again.
+The proofs stop short of the printed text, so this runs each recipe just as it's printed, over its
+whole range, and works out each inequality, test case and counterexample again.
 """
 import math
 import os
@@ -12,6 +12,8 @@ import subprocess
 import sys
 import textwrap
 from fractions import Fraction
+
+from stairs import Stairs, as_stairs, check_against_every_input
 
 HALF = Fraction(1, 2)
 RULES = {
@@ -39,6 +41,7 @@ SECTION = re.compile(
     r"    recipe:   0 <= e < (\d+), where e = (.*)\n"
     r" +corner n +k +r +e((?:\n[ \d]+)+)"
 )
+N = Stairs(1, 0)
 rng = random.Random(1)
 
 
@@ -52,12 +55,17 @@ def fits(value, type_name):
     return least <= value <= most
 
 
+def sides(low, high):
+    """Each sign that the range has, with its least and greatest magnitudes."""
+    both = [("", max(low, 0), high), ("-", max(-high, 1), -low)]
+    return [(sign, least, most) for sign, least, most in both if least <= most]
+
+
 def corners(staircase, low, high):
-    """The first and last n at which the printed division leaves its least and greatest remainders."""
-    dividend, period = staircase.split(" // ")
-    offset, period = eval(dividend, {"n": 0}), int(period)
-    inverse = pow(eval(dividend, {"n": 1}) - offset, -1, period)
-    solutions = [(remainder - offset) * inverse for remainder in (0, period - 1)]
+    """The first and last n at which the division leaves its least and greatest remainders."""
+    period = staircase.divisor
+    inverse = pow(staircase.slope, -1, period)
+    solutions = [(remainder - staircase.offset) * inverse for remainder in (0, period - 1)]
     return {end for n in solutions for end in (low + (n - low) % period, high - (high - n) % period)}
 
 
@@ -79,6 +87,7 @@ class Report:
         self.types = dict(re.findall(r"(\w+): (u\d+) =", body), result=word)
         source = re.sub(r": u\d+ =", " =", textwrap.dedent(body)).replace("return", "result =")
         self.code = compile(source, "recipe", "exec")
+        self.lines = source.splitlines()
 
     def run(self, x):
         """Returns the recipe's variables, and each value that it assigned but that doesn't fit."""
@@ -93,6 +102,38 @@ class Report:
         variables = Variables(x=x)
         exec(self.code, {}, variables)
         return variables, overflows
+
+    def recipe_stairs(self, sign):
+        """Runs the recipe on all the inputs of one sign. Returns y and the tie threshold."""
+        *lines, ending = self.lines
+        assert ending == ("result = -y if x < 0 else y" if self.word[0] == "i" else "result = y")
+        tie_step = re.fullmatch(r"if rest < (\w+): y -= y & 1", lines[-1])
+        variables = {"x": N} if self.word[0] == "u" else {"x": -1 if sign else 0, "abs": lambda _: N}
+        for line in lines[:-1] if tie_step else lines:
+            name, formula = line.split(" = ")
+            value = eval(formula, variables)
+            variables[name] = as_stairs(value) if isinstance(value, int) else value
+        if tie_step:
+            assert variables["rest"] == variables["y"].shifted_out()
+            assert int(tie_step[1], 0) < variables["rest"].modulus <= 2 ** int(self.types["rest"][1:])
+        return variables["y"], int(tie_step[1], 0) if tie_step else 0
+
+    def answer_stairs(self, sign):
+        """The same for the answer's magnitude. It bisects for the least remainder that's rounded up."""
+        numerator, denominator = self.fraction.as_integer_ratio()
+        down, up = 0, denominator
+        while up - down > 1:
+            middle = (down + up) // 2
+            is_up = abs(RULES[self.rule]((1 + Fraction(middle, denominator)) * (-1 if sign else 1))) == 2
+            down, up = (down, middle) if is_up else (middle, up)
+        return Stairs(numerator, denominator - up, denominator), int(self.rule == "half-even" and denominator % 2 == 0)
+
+    def lines_to_compare(self, sign):
+        """The answer's staircase and the recipe's, or with ties, theirs for each half of the answer."""
+        (exact, exact_tie), (actual, actual_tie) = self.answer_stairs(sign), self.recipe_stairs(sign)
+        if not exact_tie and not actual_tie:
+            return [("|answer|", exact, actual)]
+        return list(zip(["|answer| // 2", "(|answer| + 1) // 2"], exact.halves(exact_tie), actual.halves(actual_tie)))
 
     def verify(self):
         for low, high in re.findall(r"(-?\d+) <= x <= (-?\d+)", self.text):
@@ -124,6 +165,11 @@ class Report:
         for x in inputs:
             self.verify_input(x)
 
+        # The values only grow with n, so nothing overflows between the ends either.
+        for sign, least, most in sides(low, high):
+            for _, exact, actual in self.lines_to_compare(sign):
+                assert exact.agrees(actual, least, most)
+
     def verify_failures(self):
         for x, how in re.findall(r"at x = (-?\d+), (.*)\.", self.text):
             variables, overflows = self.run(int(x))
@@ -136,28 +182,27 @@ class Report:
                 assert output != answer
                 assert how == f"the recipe gives {output}, but the answer is {answer}"
 
-    def needed_sections(self):
-        """Each sign that the range has, with its magnitudes, for the answer or for both its halves."""
-        has_ties = "rest" in self.types or (self.rule == "half-even" and self.fraction.denominator % 2 == 0)
-        subjects = ["|answer| // 2", "(|answer| + 1) // 2"] if has_ties else ["|answer|"]
-        sides = [("", max(self.low, 0), self.high), ("-", max(-self.high, 1), -self.low)]
-        return [(sign, low, high, subject) for sign, low, high in sides if low <= high for subject in subjects]
-
     def verify_error_bounds(self):
         """Returns the inputs at the corners."""
         block = re.search(r"\nError bounds\n.*?\n\n(.*)\n\nSize bounds\n", self.text, re.S)[1]
+        needed = [(*side, *lines) for side in sides(self.low, self.high) for lines in self.lines_to_compare(side[0])]
         corner_inputs = set()
-        for section, needed in zip(block.split("\n\n"), self.needed_sections(), strict=True):
-            sign, low, high, subject, staircase, *bounds, table = SECTION.fullmatch(section).groups()
-            assert (sign, int(low), int(high), subject) == needed
+        for section, (sign, low, high, subject, *lines) in zip(block.split("\n\n"), needed, strict=True):
+            *heading, staircase, r_limit, r, e_limit, e, table = SECTION.fullmatch(section).groups()
+            assert heading == [sign, str(low), str(high), subject]
+            bounds, stairs = [(int(r_limit), r), (int(e_limit), e)], eval(staircase, {"n": N})
+            for (limit, formula), line in zip(bounds, lines):
+                assert eval(formula, {"n": N, "k": 0}) // limit == line and formula.endswith(f" - {limit}*k")
+                assert line.agrees(stairs, low, high)
+
             rows = [list(map(int, row.split())) for row in table.strip().splitlines()]
-            assert [row[0] for row in rows] == sorted(corners(staircase, int(low), int(high)))
+            assert [row[0] for row in rows] == sorted(corners(stairs, low, high))
             for n, k, *remainders in rows:
                 x = -n if sign else n
                 corner_inputs.add(x)
                 assert k == eval(staircase, {"n": n}) == eval(subject.replace("|answer|", str(abs(self.answer(x)))))
-                for remainder, limit, formula in zip(remainders, bounds[::2], bounds[1::2], strict=True):
-                    assert 0 <= remainder == eval(formula, {"n": n, "k": k}) < int(limit)
+                for remainder, (limit, formula) in zip(remainders, bounds, strict=True):
+                    assert 0 <= remainder == eval(formula, {"n": n, "k": k}) < limit
         return corner_inputs
 
     def verify_size_bounds(self):
@@ -204,6 +249,7 @@ def check_near_miss(rule, word):
     return Report("check", fraction, rule, low, high, word, options)
 
 
+check_against_every_input(random.Random(2))
 WIDEST = sys.argv[1] if len(sys.argv) > 1 else "i256"
 WORDS = ["u8", "i10", "u32", "i64", "u64"]
 found = [find(rule, word) for rule in RULES for word in WORDS * 4 + ["i128", WIDEST]]
