@@ -70,7 +70,8 @@ def corners(staircase, low, high):
 
 
 class Report:
-    def __init__(self, command, fraction, rule, low, high, word, options=""):
+    def __init__(self, command, fraction, rule, low, high, word, constants={}):
+        options = " ".join(f"--{name} {value}" for name, value in constants.items())
         arguments = (
             f"{command} {fraction.numerator}/{fraction.denominator} --round {rule} --from {low} "
             f"--to {high} --word {word[1:]} {'--signed' if word[0] == 'i' else ''} {options}"
@@ -78,7 +79,7 @@ class Report:
         done = subprocess.run([os.environ["PROGRAM"], *arguments.split()], capture_output=True, text=True)
         assert done.stderr == "", done.stderr
         self.text, self.low, self.high, self.word = done.stdout, low, high, word
-        self.fraction, self.rule = fraction, rule
+        self.fraction, self.rule, self.constants = fraction, rule, constants
         self.answer = lambda x: RULES[rule](x * fraction)
         self.is_accepted = self.text.startswith("Accepted")
         assert done.returncode == (0 if self.is_accepted else 1), self.text
@@ -88,6 +89,10 @@ class Report:
         source = re.sub(r": u\d+ =", " =", textwrap.dedent(body)).replace("return", "result =")
         self.code = compile(source, "recipe", "exec")
         self.lines = source.splitlines()
+        bits = int(word[1:])
+        self.product, self.product_type = (
+            (f"high * 2^{bits} + low % 2^{bits}", f"u{3 * bits}") if "high" in self.types else ("t", self.types["t"])
+        )
 
     def run(self, x):
         """Returns the recipe's variables, and each value that it assigned but that doesn't fit."""
@@ -102,6 +107,13 @@ class Report:
         variables = Variables(x=x)
         exec(self.code, {}, variables)
         return variables, overflows
+
+    def value(self, formula, x):
+        return eval(formula.replace("^", "**"), {}, self.run(x)[0])
+
+    def unrounded_y(self, x):
+        y, _ = self.recipe_stairs("-" if x < 0 else "")
+        return y.total(abs(x), abs(x))
 
     def recipe_stairs(self, sign):
         """Runs the recipe on all the inputs of one sign. Returns y and the tie threshold."""
@@ -139,6 +151,9 @@ class Report:
         for low, high in re.findall(r"(-?\d+) <= x <= (-?\d+)", self.text):
             self.verify_range(int(low), int(high))
         self.verify_failures()
+        self.verify_extent()
+        if self.constants:
+            self.verify_constants()
         if self.is_accepted:
             self.verify_heading()
             corner_inputs = self.verify_error_bounds()
@@ -175,12 +190,38 @@ class Report:
             variables, overflows = self.run(int(x))
             output, answer = variables["result"], self.answer(int(x))
             if overflows:
-                value, type_name = re.search(r"is (-?\d+), which overflows (\w+)", how).groups()
-                assert not fits(int(value), type_name)
-                assert int(value) == overflows[0] or "high" in variables
+                values = [
+                    ("the product", self.value(self.product, int(x)), self.product_type),
+                    ("y", self.unrounded_y(int(x)), self.types["y"]),
+                    ("the result", output, self.word),
+                ]
+                name, value, type_name = next(each for each in values if not fits(*each[1:]))
+                assert how == f"{name} is {value}, which overflows {type_name}"
             else:
                 assert output != answer
                 assert how == f"the recipe gives {output}, but the answer is {answer}"
+
+    def verify_extent(self):
+        """The widest range is stated unless it's the user's own, and ends at failures or with the word."""
+        start = min(max(0, self.low), self.high)
+        variables, overflows = self.run(start)
+        past = [int(x) for x in re.findall(r"Just past that, at x = (-?\d+)", self.text)]
+        widest = re.search(r"Its widest exact range is (-?\d+) <= x <= (-?\d+)", self.text)
+        if overflows or variables["result"] != self.answer(start):
+            assert not widest and not past
+        else:
+            low, high = map(int, widest.groups()) if widest else (self.low, self.high)
+            assert low <= start <= high and (widest or self.is_accepted)
+            assert past == [x for x in (low - 1, high + 1) if fits(x, self.word)]
+
+    def verify_constants(self):
+        """The recipe that's printed is the one that the user gave."""
+        given = self.constants
+        assert self.product_type == f"u{given['product-words'] * int(self.word[1:])}"
+        slope = (given.get("whole", 0) << given["shift"]) + given["multiplier"]
+        for sign, _, _ in sides(*limits(self.word)):
+            addend = given.get("negative-addend", given["addend"]) if sign else given["addend"]
+            assert self.recipe_stairs(sign) == (Stairs(slope, addend, 2 ** given["shift"]), given.get("tie", 0))
 
     def verify_error_bounds(self):
         """Returns the inputs at the corners."""
@@ -206,11 +247,13 @@ class Report:
         return corner_inputs
 
     def verify_size_bounds(self):
-        bounds = re.findall(r"  (.*) <= (\d+) < 2\^(\d+)", self.text)
-        assert len(bounds) == 2
-        for formula, largest, bits in bounds:
-            for x in self.low, self.high:
-                assert eval(formula.replace("^", "**"), {}, self.run(x)[0]) <= int(largest) < 2 ** int(bits)
+        product = max(self.value(self.product, x) for x in (self.low, self.high))
+        y = max(self.unrounded_y(x) for x in (self.low, self.high))
+        assert fits(product, self.product_type) and fits(y, self.types["y"])
+        assert re.search(r"\nSize bounds\n(.*?)\n\n", self.text, re.S)[1].splitlines() == [
+            f"  {self.product} <= {product} < 2^{self.product_type[1:]}",
+            f"  y <= {y} < 2^{self.word[1:]}",
+        ]
 
     def verify_test_cases(self, corner_inputs):
         cases = dict(map(int, row.split()) for row in self.text.split("Test cases\n")[1].splitlines()[1:])
@@ -245,8 +288,26 @@ def check_near_miss(rule, word):
     multiplier = math.ceil(fraction * 2**shift)
     addend = rng.choice([0, 2 ** (shift - 1), math.floor(2**shift * (1 - Fraction(1, fraction.denominator)))])
     low, high = (limit >> rng.randrange(bits) for limit in limits(word))
-    options = f"--multiplier {multiplier} --shift {shift} --addend {addend} --product-words {product_words}"
-    return Report("check", fraction, rule, low, high, word, options)
+    constants = {"multiplier": multiplier, "shift": shift, "addend": addend, "product-words": product_words}
+    return Report("check", fraction, rule, low, high, word, constants)
+
+
+def check_every_step(word, product_words):
+    """Ties to even, with a whole part. The range is most of the word, so that any value may overflow."""
+    bits = int(word[1:])
+    shift = rng.randrange(bits, 2 * bits + 1) if product_words == 3 else rng.randrange(4, bits)
+    whole, part = rng.randint(1, 2), Fraction(rng.choice([1, 5]), rng.choice([6, 8]))
+    constants = {
+        "multiplier": math.ceil(part * 2**shift),
+        "shift": shift,
+        "addend": 2 ** (shift - 1),
+        "negative-addend": 2 ** (shift - 1) + rng.randrange(2),
+        "whole": whole,
+        "tie": 2**shift // part.denominator,
+        "product-words": product_words,
+    }
+    low, high = (limit >> rng.randrange(3) for limit in limits(word))
+    return Report("check", whole + part, "half-even", low, high, word, constants)
 
 
 check_against_every_input(random.Random(2))
@@ -256,6 +317,11 @@ found = [find(rule, word) for rule in RULES for word in WORDS * 4 + ["i128", WID
 PARTS = [(-70_000, 900), (13, 50_000), (-50_000, -13), (-40, 0), (-1, 1), (5, 5), (0, 0)]
 found += [find_in_part_of_word(rule, low, high) for rule in RULES for low, high in PARTS]
 checked = [check_near_miss(rule, word) for rule in RULES for word in WORDS * 4]
+checked += [check_every_step(word, product_words) for product_words in (1, 2, 3) for word in WORDS * 3]
+
+# At x = 255, this product is exactly 2^24.
+too_much = {"multiplier": 2**16 - 1, "shift": 16, "addend": 2**16 + 255, "product-words": 3}
+checked.append(Report("check", Fraction(1), "floor", 255, 255, "u8", too_much))
 for each in found + checked:
     try:
         each.verify()
@@ -266,5 +332,5 @@ for each in found + checked:
 # Each kind of step and of verdict has to have come up.
 for step in [" t: ", "high: ", "= t & ", "| (low &", "if x < 0 else 0", "For n = -x", "|answer| // 2"]:
     assert any(step in each.text for each in found), step
-for verdict in ["Accepted", "the recipe gives", "overflows"]:
+for verdict in ["Accepted", "the recipe gives", "the product is", "y is", "the result is", "overflows u24"]:
     assert any(verdict in each.text.splitlines()[0] for each in checked), verdict
