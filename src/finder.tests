@@ -48,8 +48,15 @@ test "a fraction of at most one has a recipe for every 64-bit input" (
   expect find(Problem { scaling, range: word.range() }, word, 3) is :found(_)
 }
 
+// Fewer steps come first, and then a smaller shift.
+fn rank(recipe: Recipe) -> (Int, Int) {
+  steps = if not recipe.tie.is_zero() { 2 } else if not recipe.addend.is_zero() { 1 } else { 0 }
+  (steps, recipe.shift)
+}
+
 // Tries every multiplier, shift, addend and tie threshold that a five-bit word has room for.
-fn has_one_word_recipe(problem: Problem) -> Bool {
+fn best_one_word_rank(problem: Problem) -> (Int, Int)? {
+  var ranks = List<(Int, Int)>()
   for shift in 0..5 {
     for multiplier in 0..=1 << shift {
       for addend in 0..32 {
@@ -60,16 +67,16 @@ fn has_one_word_recipe(problem: Problem) -> Bool {
             tie: number(tie),
           }
 
-          if model.failures(problem, recipe).is_empty() { return true }
+          if model.failures(problem, recipe).is_empty() { ranks.push(rank(recipe)) }
         }
       }
     }
   }
 
-  false
+  ranks.min()
 }
 
-test "the search misses no one-word recipe" {
+test "the search misses no one-word recipe, and gives the simplest" {
   (numerator, denominator) = each((1, 3), (1, 6), (3, 10), (5, 6), (5, 7))
   problem = problem_of(
     numerator,
@@ -78,7 +85,28 @@ test "the search misses no one-word recipe" {
     each(0, 3),
     each(5, 8, 11, 16),
   )
-  expect (find(problem, IntegerType { bits: 5 }, 1) is :found(_)) == has_one_word_recipe(problem)
+  finding = find(problem, IntegerType { bits: 5 }, 1)
+  found_rank = if finding is :found(accepted) { some(rank(accepted.recipe)) } else { none }
+  expect found_rank == best_one_word_rank(problem)
+}
+
+fn recipe_for(problem: Problem, word: Word) -> Recipe {
+  :found(accepted) = find(problem, word, 3) else panic("the answers fit")
+  accepted.recipe
+}
+
+test "a whole part is used only to keep the product narrow" {
+  byte = IntegerType { bits: 8 }
+  expect recipe_for(problem_of(3, 2, :floor, 0, 85), byte) == plain_recipe(8, 1, 3, 1)
+  expect recipe_for(problem_of(3, 2, :floor, 0, 86), byte)
+    == Recipe { ..plain_recipe(8, 1, 1, 1), whole: number(1) }
+}
+
+test "one addend serves both signs if it can" {
+  // -1 alone would be right with no addend.
+  recipe =
+    recipe_for(problem_of(1, 4, :half_away, -1, 100), IntegerType { bits: 8, is_signed: true })
+  expect recipe.addend == number(2) and recipe.negative_addend == number(2)
 }
 
 test "a candidate that's wrong, or is for another machine, isn't passed on" {

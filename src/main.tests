@@ -90,6 +90,18 @@ test "check accepts right constants, and says how wrong ones fail" {
   expect Stdout.out.starts_with(start)
 }
 
+test "constants that don't fit the machine are rejected with the reason" {
+  (constants, reason) = each(
+    ("--multiplier 1 --shift 7 --product-words 3", "a three-word product has to be shifted"),
+    ("--multiplier 256 --shift 7", "the multiplier has to fit"),
+    ("--multiplier 1 --shift 7 --addend 256", "an addend has to fit"),
+    ("--multiplier 1 --shift 7 --whole 256", "the whole part has to fit"),
+    ("--multiplier 1 --shift 7 --tie 128", "the tie threshold has to fit"),
+  )
+  expect nodiv("check 1/10 --to 9 --round floor --word 8 {constants}") == 1
+  expect Stdout.out.starts_with("Rejected: {reason}") and not Stdout.out.contains("at x =")
+}
+
 test "check takes a whole part and a tie threshold, and one addend serves both signs" {
   constants = "--whole 1 --multiplier 2 --shift 2 --addend 3 --tie 2"
   expect nodiv("check 3/2 --from -80 --to 80 --round half-even --word 8 {constants}") == 0
