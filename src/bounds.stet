@@ -72,8 +72,12 @@ pub fn ErrorBound.checked(section: Section, problem: Problem, recipe: Recipe) ->
     bound.holds_at(problem, recipe, n)
   } by {
     x = formula.signed(track.is_negative, n)
+
+    // Both lines pass through the corners, so both make the staircase.
     staircase.corners_decide(section.staircase, bound.magnitudes, bound.exact, n)
     staircase.corners_decide(section.staircase, bound.magnitudes, bound.actual, n)
+
+    // One gives the track's share of the answer, and the other its share of the output.
     Formula.of_scaling(problem.scaling, track.is_negative)
       .line_gives_share(track.share, bound.exact, n)
     Formula.of_recipe(recipe, track.is_negative).line_gives_share(track.share, bound.actual, n)

@@ -35,10 +35,8 @@ pub spec fn Scaling.rounded(self, x: Int) -> Int {
 pub fn Scaling.answer(self, x: Integer) -> Integer {
   claim @is_answer(x.value(), result.value()) and result.value() == @rounded(x.value())
 
-  answer = x.mul(@numerator).div_rounded(@denominator, @rounding.mode)
+  x.mul(@numerator).div_rounded(@denominator, @rounding.mode)
     else panic("the denominator is positive")
-  proof @answer_is_unique(x.value(), answer.value(), @rounded(x.value()))
-  answer
 }
 
 pub proof fn Scaling.answer_is_unique(self, x: Int, first: Int, second: Int) {

@@ -93,7 +93,6 @@ pub fn Problem.decisive_inputs(self, sections: [Section]) -> List<Integer> {
 
   var inputs: List<Integer> = [@range.low, @range.high]
   for at, section in sections {
-    invariant inputs.has(@range.low) and inputs.has(@range.high)
     invariant every done in sections[..at] { done.has_corners_in(inputs) }
 
     inputs += section.corner_inputs()

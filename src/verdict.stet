@@ -83,9 +83,7 @@ fn Counterexample.at(x: Integer, scaling: Scaling, recipe: Recipe) -> Counterexa
   if overflow is none and output.compare(answer) == 0 { return none }
 
   // There's only one right answer, so an output that differs from it is wrong.
-  prove if scaling.is_answer(x.value(), output.value()) { output.value() == answer.value() } by {
-    scaling.answer_is_unique(x.value(), output.value(), answer.value())
-  }
+  prove if scaling.is_answer(x.value(), output.value()) { output.value() == answer.value() }
 
   Counterexample { scaling, recipe, input: x, overflow }
 }

@@ -71,7 +71,6 @@ proof fn product_step_is_right(recipe: Recipe, variables: Variables, x: Int) {
   )
 
   bits = recipe.product_words * recipe.word.bits
-  big.power_of_two_is_monotonic(recipe.word.bits, bits)
   terms_give_product(
     recipe.word, recipe.multiplier, recipe.addend, recipe.negative_addend, variables, bits, x,
   )
@@ -93,8 +92,8 @@ proof fn product_splits(base: Int, n: Int, multiplier: Int, addend: Int) {
   claim 0 <= low < base * base
   claim product / base == high and product % base == low % base
 
+  // The low part's upper word is carried into the high part.
   prove product == high * base + low % base
-  big.division_is_unique(product, base, high, low % base)
 }
 
 proof fn quotient_is_below(n: Int, divisor: Int, limit: Int) {
@@ -135,8 +134,6 @@ proof fn high_step_is_right(recipe: Recipe, variables: Variables, x: Int) {
   big.exponents_add(2, bits, 2 * bits)
   big.power_of_two_is_monotonic(2 * bits, 3 * bits)
   quotient_is_below(recipe.multiplier.value(), base, power(2, 2 * bits))
-  quotient_is_below(recipe.addend.value(), base, power(2, 2 * bits))
-  quotient_is_below(recipe.negative_addend.value(), base, power(2, 2 * bits))
   terms_give_product(
     recipe.word,
     high_words(recipe.multiplier, bits),
@@ -216,7 +213,6 @@ proof fn runs_in_turn(first: [Step], second: [Step], variables: Variables) {
   }
 
   if first.first() is some(step) and machine.after_step(step, variables) returns next {
-    prove (first + second)[1..] == first[1..] + second
     runs_in_turn(first[1..], second, next)
   }
 }
@@ -238,8 +234,6 @@ proof fn scaled_step_is_right(recipe: Recipe, variables: Variables, x: Int) {
 proof fn remainder_splits(n: Int, base: Int, upper: Int) {
   require n >= 0, base > 0, upper > 0
   claim n % (base * upper) == (n / base % upper) * base + n % base
-
-  big.division_by_product(n, base, upper)
 }
 
 proof fn rest_step_is_right(recipe: Recipe, variables: Variables, x: Int) {
@@ -281,8 +275,6 @@ proof fn magnitude_steps_are_right(word: Word, x: Int) {
   require word.holds(x)
   claim machine.after_steps(magnitude_steps(word), at_start(word, x)) returns next
     and has_magnitude(next, word, x)
-
-  runs_one(:assign(:n, word.bits, [:magnitude]), at_start(word, x))
 }
 
 proof fn steps_follow_recipe(program: Program, recipe: Recipe, x: Int) {

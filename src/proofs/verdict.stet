@@ -59,12 +59,11 @@ proof fn bounds_decide_answer(
   require every bound in error_bounds { bound.is_true_of(problem, recipe) }
   claim problem.scaling.is_answer(x, recipe.value_at(:output, x))
 
+  // Either the whole magnitudes agree, or both of their halves do.
   if bounds.has_track(error_bounds, x, :all_of_it) {
     bound_decides_share(problem, recipe, error_bounds, :all_of_it, x)
   } else {
     bound_decides_share(problem, recipe, error_bounds, :lower_half, x)
     bound_decides_share(problem, recipe, error_bounds, :upper_half, x)
   }
-
-  prove recipe.value_at(:output, x) == problem.scaling.rounded(x)
 }
