@@ -89,28 +89,53 @@ down: a line that matches it at those inputs matches it at all the others. Both 
 a recipe are such lines, one for each sign of x, or two with ties to even.
 
 Go's math/big locates the corners (src/corners), and solves the bounds on error and size there for
-the constants (src/search). Neither is trusted: src/verdict.stet checks what they say.
+the constants (src/search). Neither is trusted: src/bounds.stet and src/verdict.stet check what they
+say on every run.
 
 A run takes a fraction of a second for words of up to 128 bits. At 1,024 bits, with a fraction that
 long too, it can take over a minute, as 1/7 does at 65,536 bits.
 
 ## What's proved
 
-For every fraction, range, rounding rule and word, whatever the Go code returns:
-- An accepted recipe gives the exactly rounded answer for every input in its range, and none of x,
-  t, y and the result overflows. The same goes for the wider range that's reported with it.
-- A three-word product that fits can be worked out in two parts, neither of which overflows.
-- A counterexample really fails: either the value that it names overflows, or nothing does and the
-  answer is wrong. The one that rejects your constants is in your range.
-- Only a proved recipe gets the accepted outcome.
-- Each test case is in the range, and has the exactly rounded answer.
+For both commands, and every fraction, range, rounding rule and word, whatever the Go code returns:
+- **An accepted recipe** is for the fraction, range, rule and word that were read from the command
+  line, within `--product-words`, and with `check` it has your constants. It gives the exactly
+  rounded answer for every input in the range, and none of x, t, y and the result overflows. No
+  other report has the exit code 0.
+- **The recipe's lines,** including `low`, `high` and `rest`, give what the recipe does for every
+  input in the word, and overflow just where it does. No constant or shift is too wide for its line.
+- **A counterexample** really fails: either the value that it names overflows, or nothing does and
+  the answer is wrong. The one that rejects your constants is in your range.
+- **The widest range,** when one is shown, is exact with no overflow too, and has the requested
+  input that's nearest zero. At each end, either the word stops or the next input is a
+  counterexample.
+- **The error bounds** leave out no input: each has a section for its answer, or one for each half
+  of it. A section's span is just the inputs of its sign, and its inequalities hold all along it.
+  Its table has all the real corners, with the right numbers.
+- **The size bounds** are the largest values that the product and y take in the range, and they fit.
+- **The test cases** have the exactly rounded answers, and are in the range. They include both ends,
+  every corner of every section, zero and the neighbors of all those, as far as the range has them.
+- **An answer that's said to overflow** is the answer at an end of your range, and does overflow.
+  The answer fits at the x that answers are said to fit as far as, and doesn't at the next one out.
 
-## What isn't
+## Where the proofs stop
 
-That the constants and the shift fit the machine is checked on every run. These are only tested:
-- That a verdict is always reached, that `find` succeeds whenever the answers fit the word and it may
-  use three words, and that the widest range is the widest. Small cases are compared with a model
-  that tries every input.
-- That `find` misses no one-word recipe, and how far it says that answers fit.
-- Reading the command line, and printing. test/reports.py runs the recipes as they're printed, and
-  works out their inequalities, test cases and counterexamples again with Python's fractions.
+They start from the options as they were read, and end at the report's numbers and at the recipe's
+lines as data (src/program.stet). What a line means is defined in src/machine.stet, and what a
+rounding rule means by Stet's library of big integers. The proofs say nothing of a run that panics
+or never ends, and would allow every recipe to be left undecided.
+
+## What's only tested
+
+- **Turning a report into text:** its wording, putting each number in its place, and printing every
+  line and row. test/reports.py reads nearly 400 reports back, and works out their headings,
+  sections, spans, corners, sizes, test cases and counterexamples again with Python's numbers. It
+  decides each printed recipe and inequality over the whole of its range, by a method that uses no
+  corners.
+- **Reading the command line,** refusing its mistakes, and which rule each `--round` name stands
+  for.
+- **That there's a result:** that a verdict is always reached, that a widest range is shown, and
+  that `find` succeeds whenever the answers fit the word and it may use three words. Small cases are
+  compared with a model that tries every input.
+- **That `find` gives the simplest recipe,** and misses no one-word recipe.
+- **Which reason is given** for constants that don't fit the machine.
