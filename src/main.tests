@@ -47,6 +47,17 @@ test "find keeps to the product's width" {
   expect Stdout.out.starts_with("No recipe was found whose product fits in 32 bits.")
 }
 
+test "find has a one-word recipe if check accepts one, even where no answer is a tie" {
+  problem = "1/7 --from -16 --to 12 --round ceiling --word 7 --product-words 1"
+  constants = "--multiplier 1 --shift 3 --addend 8 --negative-addend 2 --tie 1"
+  expect nodiv("check {problem} {constants}") == 0
+  expect nodiv("find {problem}") == 0
+}
+
+test "a tie step stretches the range of a one-word recipe" {
+  expect nodiv("find 441/480 --to 8300 --round floor --word 32 --product-words 1") == 0
+}
+
 test "a wrong candidate from Go isn't printed" {
   Search.derive.answer_next(plain_recipe(32, 1, 204, 11))
   expect nodiv("find 1/10 --to 1000 --round floor --word 32") == 3
