@@ -48,32 +48,62 @@ test "a fraction of at most one has a recipe for every 64-bit input" (
   expect find(Problem { scaling, range: word.range() }, word, 3) is :found(_)
 }
 
-// Fewer steps come first, and then a smaller shift.
-fn rank(recipe: Recipe) -> (Int, Int) {
-  steps = if not recipe.tie.is_zero() { 2 } else if not recipe.addend.is_zero() { 1 } else { 0 }
-  (steps, recipe.shift)
+// No whole part comes first, then no tie step, then fewer addends, and then a smaller shift.
+fn rank(recipe: Recipe) -> (Bool, Bool, Int, Int) {
+  addends = if recipe.addend != recipe.negative_addend {
+    2
+  } else if recipe.addend.is_zero() {
+    0
+  } else {
+    1
+  }
+
+  (not recipe.whole.is_zero(), not recipe.tie.is_zero(), addends, recipe.shift)
 }
 
-// Tries every multiplier, shift, addend and tie threshold that a five-bit word has room for.
-fn best_one_word_rank(problem: Problem) -> (Int, Int)? {
-  var ranks = List<(Int, Int)>()
-  for shift in 0..5 {
-    for multiplier in 0..=1 << shift {
-      for addend in 0..32 {
-        for tie in 0..(if problem.scaling.has_even_ties() { 1 << shift } else { 1 }) {
+// Every one-word addend with which the recipe is right for all these inputs.
+fn right_addends(recipe: Recipe, scaling: Scaling, inputs: [Int]) -> List<Integer> {
+  List.filled_by(1 << recipe.word.bits, number).filter(addend => {
+    trial = Recipe { ..recipe, addend, negative_addend: addend }
+    inputs.all(x => model.run(trial, x) == model.answer(scaling, x))
+  })
+}
+
+// Tries every one-word recipe in which neither multiplication overflows.
+fn best_one_word_rank(problem: Problem, word: Word) -> (Bool, Bool, Int, Int)? {
+  low = model.small(problem.range.low)
+  high = model.small(problem.range.high)
+  inputs = List.filled_by(high - low + 1, at => low + at)
+  largest_factor = ((1 << word.bits) - 1) / max(max(-low, high), 1)
+
+  var ranks = List<(Bool, Bool, Int, Int)>()
+  for whole in 0..=largest_factor {
+    for multiplier in 0..=largest_factor {
+      for shift in 0..word.bits {
+        for tie in 0..1 << shift {
           recipe = Recipe {
-            ..plain_recipe(5, 1, multiplier, shift),
-            addend: number(addend),
+            ..plain_recipe(word.bits, 1, multiplier, shift),
+            word,
+            whole: number(whole),
             tie: number(tie),
           }
 
-          if model.failures(problem, recipe).is_empty() { ranks.push(rank(recipe)) }
+          negative_addends = right_addends(recipe, problem.scaling, inputs.filter(x => x < 0))
+          for addend in right_addends(recipe, problem.scaling, inputs.filter(x => x >= 0)) {
+            for negative_addend in negative_addends {
+              ranks.push(rank(Recipe { ..recipe, addend, negative_addend }))
+            }
+          }
         }
       }
     }
   }
 
   ranks.min()
+}
+
+fn found_one_word_rank(problem: Problem, word: Word) -> (Bool, Bool, Int, Int)? {
+  if find(problem, word, 1) is :found(accepted) { rank(accepted.recipe) } else { none }
 }
 
 test "the search misses no one-word recipe, and gives the simplest" {
@@ -85,9 +115,21 @@ test "the search misses no one-word recipe, and gives the simplest" {
     each(0, 3),
     each(5, 8, 11, 16),
   )
-  finding = find(problem, IntegerType { bits: 5 }, 1)
-  found_rank = if finding is :found(accepted) { some(rank(accepted.recipe)) } else { none }
-  expect found_rank == best_one_word_rank(problem)
+  word = IntegerType { bits: 5 }
+  expect found_one_word_rank(problem, word) == best_one_word_rank(problem, word)
+}
+
+test "that holds for every rule, with negative inputs, and for fractions above one" {
+  rounding = each(Rounding.all)
+  word = IntegerType { bits: 5, is_signed: true }
+  var rng = random.new(3)
+  for _ in 0..100 {
+    denominator = 1 + rng.below(20)
+    low = rng.below(12) - 10
+    high = low + 4 + rng.below(10)
+    problem = problem_of(rng.below(3 * denominator), denominator, rounding, low, high)
+    expect found_one_word_rank(problem, word) == best_one_word_rank(problem, word)
+  }
 }
 
 fn recipe_for(problem: Problem, word: Word) -> Recipe {
