@@ -49,8 +49,9 @@ pub fn find(problem: Problem, word: Word, max_product_words: ProductWords) -> Fi
   }
 
   scaling = problem.scaling
-  has_ties = scaling.has_even_ties()
-  inputs = problem.decisive_inputs(problem.survey(has_ties))
+
+  // The corners of an answer's halves pin down any recipe, with a tie step or without.
+  inputs = problem.decisive_inputs(problem.survey(has_ties: true))
   samples = inputs.map(input => Sample { input, answer: scaling.answer(input) })
   for input in [problem.range.high, problem.range.low] {
     answer = scaling.answer(input)
@@ -61,8 +62,7 @@ pub fn find(problem: Problem, word: Word, max_product_words: ProductWords) -> Fi
 
   whole = Scaling { ..scaling, rounding: :floor }.answer(Integer.from_int(1))
   for product_words in 1..=max_product_words {
-    candidate =
-      Search.derive(Request { samples, word, product_words, whole, has_ties }) else continue
+    candidate = Search.derive(Request { samples, word, product_words, whole }) else continue
     if candidate.word != word or candidate.product_words != product_words { return :unproved }
     :accepted(accepted) = verdict.judge(problem, candidate) else return :unproved
     return :found(accepted)

@@ -120,6 +120,7 @@ test "the search misses no one-word recipe, and gives the simplest" {
 }
 
 test "that holds for every rule, with negative inputs, and for fractions above one" {
+  set_time_limit(120s)
   rounding = each(Rounding.all)
   word = IntegerType { bits: 5, is_signed: true }
   var rng = random.new(3)

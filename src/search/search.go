@@ -14,13 +14,17 @@ import (
 	. "nodiv/src/arith"
 )
 
+// A shape says which steps a recipe has. With two addends, each sign has its own.
+type shape struct {
+	addends    int
+	hasTieStep bool
+}
+
+// The simplest come first. Even if no answer is a tie, the tie step can make do with a smaller shift.
+var shapes = []shape{{0, false}, {1, false}, {2, false}, {0, true}, {1, true}, {2, true}}
+
 // Derive prefers no whole part, then the fewest steps, and then the smallest shift.
 func Derive(request Request) *Recipe {
-	shapes := []func(attempt) *Recipe{attempt.withNoAddend, attempt.withOneAddend, attempt.withAddendPerSign}
-	if request.HasTies {
-		shapes = append(shapes, attempt.withTieStep)
-	}
-
 	bits := request.Word.Bits
 	wholes := []*big.Int{Zero}
 	if request.Whole.Sign() > 0 {
@@ -35,7 +39,7 @@ func Derive(request Request) *Recipe {
 
 	for _, whole := range wholes {
 		for _, shape := range shapes {
-			at := func(shift int) *Recipe { return shape(attempt{request, whole, shift}) }
+			at := func(shift int) *Recipe { return attempt{request, shape, whole, shift}.solve() }
 			shift := sort.Search(lastShift, func(shift int) bool { return at(shift) != nil })
 			if recipe := at(max(shift, firstShift)); recipe != nil && fits(recipe, request.Samples) {
 				return recipe
@@ -61,147 +65,157 @@ func fits(recipe *Recipe, samples []Sample) bool {
 	return recipe.Whole.BitLen() <= bits && recipe.Multiplier.BitLen() <= max(1, recipe.ProductWords-1)*bits
 }
 
-// A bound is a limit on n*multiplier + addend.
-type bound struct{ n, limit *big.Int }
+// A bound compares n*multiplier + addend with limit + ties*threshold, where ties is -1, 0 or 1.
+type bound struct {
+	n, limit *big.Int
+	ties     int
+}
 
-func (b bound) addendAt(multiplier *big.Int) *big.Int { return Sub(b.limit, Mul(b.n, multiplier)) }
+func (b bound) plus(other bound) bound {
+	return bound{Add(b.n, other.n), Add(b.limit, other.limit), b.ties + other.ties}
+}
+
+func (b bound) minus(other bound) bound {
+	return bound{Sub(b.n, other.n), Sub(b.limit, other.limit), b.ties - other.ties}
+}
+
+// room returns the addend that would make the two sides equal.
+func (b bound) room(multiplier, threshold *big.Int) *big.Int {
+	return Sub(Add(b.limit, Mul(big.NewInt(int64(b.ties)), threshold)), Mul(b.n, multiplier))
+}
 
 // bounds holds the inclusive limits that share one addend.
 type bounds struct{ lower, upper []bound }
 
-func (b bounds) leastAddend(multiplier *big.Int) *big.Int {
+// differences returns upper bounds with no addend, which hold just if there's room for one.
+func (b bounds) differences() []bound {
+	var differences []bound
+	for _, lower := range b.lower {
+		for _, upper := range b.upper {
+			differences = append(differences, upper.minus(lower))
+		}
+	}
+	return differences
+}
+
+func (b bounds) leastAddend(multiplier, threshold *big.Int) *big.Int {
 	var addends []*big.Int
 	for _, lower := range b.lower {
-		addends = append(addends, lower.addendAt(multiplier))
+		addends = append(addends, lower.room(multiplier, threshold))
 	}
 	return slices.MaxFunc(addends, (*big.Int).Cmp)
 }
 
 type attempt struct {
 	request Request
+	shape   shape
 	whole   *big.Int
 	shift   int
 }
 
-// window returns the least and greatest products that shift down to the sample's answer.
+// window returns the least and greatest products that give the sample's answer.
 func (a attempt) window(sample Sample) (lower, upper bound) {
 	n, answer := new(big.Int).Abs(sample.Input), new(big.Int).Abs(sample.Answer)
 	least := new(big.Int).Lsh(Sub(answer, Mul(n, a.whole)), uint(a.shift))
-	return bound{n, least}, bound{n, Add(least, Ones(a.shift))}
-}
+	lower, upper = bound{n, least, 0}, bound{n, Add(least, Ones(a.shift)), 0}
 
-// boundsFor keeps each sample's product in its window, and the addend at 0 or more.
-func (a attempt) boundsFor(samples []Sample, window func(Sample) (bound, bound)) bounds {
-	all := bounds{lower: []bound{{Zero, Zero}}}
-	for _, sample := range samples {
-		lower, upper := window(sample)
-		all.lower, all.upper = append(all.lower, lower), append(all.upper, upper)
+	// The tie step moves each boundary from an even answer to an odd one up by the threshold.
+	if a.shape.hasTieStep {
+		if answer.Bit(0) == 0 {
+			upper.ties = 1
+		} else {
+			lower.ties = 1
+		}
 	}
-	return all
+	return lower, upper
 }
 
-// leastMultiplier returns the least multiplier that leaves room for each group's addend, or nil.
-func leastMultiplier(groups []bounds) *big.Int {
-	// Subtracting a lower bound from an upper one leaves n*multiplier <= limit, with no addend.
-	var differences []bound
+// groups returns the bounds for each addend, with that of negative inputs last. They keep each
+// sample's product in its window, and the addend at 0 or more.
+func (a attempt) groups() []bounds {
+	zero := bound{Zero, Zero, 0}
+	groups := []bounds{{lower: []bound{zero}}}
+	switch a.shape.addends {
+	case 0:
+		groups[0].upper = []bound{zero}
+	case 2:
+		groups = append(groups, bounds{lower: []bound{zero}})
+	}
+
+	for _, sample := range a.request.Samples {
+		group := &groups[0]
+		if sample.Input.Sign() < 0 {
+			group = &groups[len(groups)-1]
+		}
+		lower, upper := a.window(sample)
+		group.lower, group.upper = append(group.lower, lower), append(group.upper, upper)
+	}
+	return groups
+}
+
+// solve returns the recipe with the least multiplier, then threshold, then addends, or nil.
+func (a attempt) solve() *Recipe {
+	// These are the differences by their ties, starting with 0 <= threshold < 2^shift.
+	byTies := map[int][]bound{1: {{Zero, Zero, 1}}, -1: {{Zero, Ones(a.shift), -1}}}
+	groups := a.groups()
 	for _, group := range groups {
-		for _, lower := range group.lower {
-			for _, upper := range group.upper {
-				differences = append(differences, bound{Sub(upper.n, lower.n), Sub(upper.limit, lower.limit)})
-			}
+		for _, difference := range group.differences() {
+			byTies[difference.ties] = append(byTies[difference.ties], difference)
 		}
 	}
 
-	least := Zero
-	isBroken := func(b bound) bool { return Mul(b.n, least).Cmp(b.limit) > 0 }
-	for _, difference := range differences {
-		if difference.n.Sign() < 0 && isBroken(difference) {
-			least = CeilDiv(Neg(difference.limit), Neg(difference.n))
+	for {
+		multiplier := leastMultiplier(byTies[0])
+		if multiplier == nil {
+			return nil
 		}
+
+		// The threshold drops out of the sum of two opposite bounds. There are thousands of those
+		// sums, so only one that rules out this multiplier is added.
+		atLeast, atMost := tightest(byTies[1], multiplier), tightest(byTies[-1], multiplier)
+		sum := atLeast.plus(atMost)
+		if sum.room(multiplier, Zero).Sign() >= 0 {
+			return a.recipe(groups, multiplier, Neg(atLeast.room(multiplier, Zero)))
+		}
+		byTies[0] = append(byTies[0], sum)
 	}
-	if slices.ContainsFunc(differences, isBroken) {
-		return nil
-	}
-	return least
 }
 
-// solve returns a recipe whose addends both meet the first group of bounds, or nil.
-func (a attempt) solve(groups ...bounds) *Recipe {
-	multiplier := leastMultiplier(groups)
-	if multiplier == nil {
-		return nil
-	}
-
-	addend := groups[0].leastAddend(multiplier)
+func (a attempt) recipe(groups []bounds, multiplier, threshold *big.Int) *Recipe {
 	return &Recipe{
 		Word:           a.request.Word,
 		ProductWords:   a.request.ProductWords,
 		Multiplier:     multiplier,
 		Shift:          a.shift,
-		Addend:         addend,
-		NegativeAddend: addend,
+		Addend:         groups[0].leastAddend(multiplier, threshold),
+		NegativeAddend: groups[len(groups)-1].leastAddend(multiplier, threshold),
 		Whole:          a.whole,
-		Tie:            Zero,
+		Tie:            threshold,
 	}
 }
 
-func (a attempt) withNoAddend() *Recipe {
-	all := a.boundsFor(a.request.Samples, a.window)
-	all.upper = append(all.upper, bound{Zero, Zero})
-	return a.solve(all)
-}
-
-func (a attempt) withOneAddend() *Recipe {
-	return a.solve(a.boundsFor(a.request.Samples, a.window))
-}
-
-func (a attempt) withAddendPerSign() *Recipe {
-	var negatives, others []Sample
-	for _, sample := range a.request.Samples {
-		if sample.Input.Sign() < 0 {
-			negatives = append(negatives, sample)
-		} else {
-			others = append(others, sample)
+// leastMultiplier returns the least one with n*multiplier <= limit for every bound, or nil.
+func leastMultiplier(all []bound) *big.Int {
+	least := Zero
+	isBroken := func(b bound) bool { return Mul(b.n, least).Cmp(b.limit) > 0 }
+	for _, each := range all {
+		if each.n.Sign() < 0 && isBroken(each) {
+			least = CeilDiv(Neg(each.limit), Neg(each.n))
 		}
 	}
-
-	negative := a.boundsFor(negatives, a.window)
-	recipe := a.solve(a.boundsFor(others, a.window), negative)
-	if recipe != nil {
-		recipe.NegativeAddend = negative.leastAddend(recipe.Multiplier)
-	}
-	return recipe
-}
-
-// The tie step moves each boundary from an even answer to an odd one up by the threshold. So those
-// boundaries bound a second addend, which is the real one less the threshold.
-func (a attempt) withTieStep() *Recipe {
-	var lowered bounds
-	for _, sample := range a.request.Samples {
-		if lower, upper := a.window(sample); sample.Answer.Bit(0) == 0 {
-			lowered.upper = append(lowered.upper, upper)
-		} else {
-			lowered.lower = append(lowered.lower, lower)
-		}
-	}
-
-	widestWindow := func(sample Sample) (bound, bound) {
-		lower, upper := a.window(sample)
-		if sample.Answer.Bit(0) == 0 {
-			upper.limit = Add(upper.limit, Ones(a.shift))
-		}
-		return lower, upper
-	}
-
-	recipe := a.solve(a.boundsFor(a.request.Samples, widestWindow), lowered)
-	if recipe == nil {
+	if slices.ContainsFunc(all, isBroken) {
 		return nil
 	}
+	return least
+}
 
-	for _, upper := range lowered.upper {
-		if needed := Sub(recipe.Addend, upper.addendAt(recipe.Multiplier)); needed.Cmp(recipe.Tie) > 0 {
-			recipe.Tie = needed
+// tightest returns the bound that this multiplier leaves the least room.
+func tightest(all []bound, multiplier *big.Int) bound {
+	best, least := all[0], all[0].room(multiplier, Zero)
+	for _, each := range all[1:] {
+		if room := each.room(multiplier, Zero); room.Cmp(least) < 0 {
+			best, least = each, room
 		}
 	}
-	return recipe
+	return best
 }

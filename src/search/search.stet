@@ -10,7 +10,6 @@ pub data Request {
   word: Word,
   product_words: ProductWords,
   whole: Integer,  // The fraction's whole part, which a recipe may multiply by separately.
-  has_ties: Bool,
 }
 
 pub port Search {
