@@ -1,3 +1,4 @@
+import ./corners/corners { Corners }
 import ./finder
 import ./helpers { between, number, plain_recipe, problem_of }
 import ./model
@@ -30,4 +31,20 @@ test "the reach ends just before the first failure each way" (
   expect reach.widest.problem.range == between((below else -257) + 1, (above else 256) - 1)
   expect reach.failures.map(failure => model.small(failure.input))
     == [below, above].filter_map(x => x)
+}
+
+test "the reach takes a few surveys, however long the word is" (
+  numerator: u16,
+  denominator: u16,
+  extra_bits: u8,
+  rounding: Rounding,
+) {
+  problem = problem_of(numerator, Int(denominator) + 1, rounding, -1000, 1000)
+  word = IntegerType { bits: 32 + Int(extra_bits), is_signed: true }
+  :found(accepted) = finder.find(problem, word, 3) else panic("the answers fit")
+  earlier = Corners.locate.calls.size
+  expect measure(problem, accepted.recipe) is not none
+
+  // The widest range has four tracks at most, and the input past each end has two.
+  expect Corners.locate.calls.size - earlier <= 8
 }
