@@ -88,12 +88,13 @@ A line that's rounded down makes a staircase, and over any range, four corners p
 down: a line that matches it at those inputs matches it at all the others. Both the exact answer and
 a recipe are such lines, one for each sign of x, or two with ties to even.
 
-Go's math/big locates the corners (src/corners), and solves the bounds on error and size there for
-the constants (src/search). Neither is trusted: src/bounds.stet and src/verdict.stet check what they
-say on every run.
+Go's math/big locates the corners and a recipe's first failures (src/corners), and solves the bounds
+on error and size at the corners for the constants (src/search). Neither is trusted: src/bounds.stet
+and src/verdict.stet check what they say on every run.
 
-A run takes a fraction of a second for words of up to 128 bits. At 1,024 bits, with a fraction that
-long too, it can take over a minute, as 1/7 does at 65,536 bits.
+A run takes about a second at most for words and fractions of up to 2,048 bits, or for a short
+fraction in any word. A 16,384-bit fraction takes about 20 seconds, and a 65,536-bit one can take
+over five minutes.
 
 ## What's proved
 

@@ -1,6 +1,5 @@
 // Finds a recipe. Go derives a candidate, which is then judged just as a user's constants are.
 import big { Integer }
-import ./ranges
 import ./recipe { ProductWords }
 import ./scaling { Scaling }
 import ./search/search { Request, Sample, Search }
@@ -71,20 +70,30 @@ pub fn find(problem: Problem, word: Word, max_product_words: ProductWords) -> Fi
   :nothing
 }
 
-// Searches from zero toward an input whose answer overflows.
+// The last one on the way from zero to an input whose answer overflows.
 fn last_input_that_fits(scaling: Scaling, word: Word, too_far: Integer) -> Integer {
   proved require not word.holds(scaling.rounded(too_far.value()))
   claim is_last_fit(scaling, word, too_far.value(), result.value())
 
-  var good = Integer.from_int(0), bad = too_far
-  loop {
-    invariant word.holds(scaling.rounded(good.value()))
-      and not word.holds(scaling.rounded(bad.value()))
-    invariant too_far.value() <= bad.value() < good.value() <= 0
-      or 0 <= good.value() < bad.value() <= too_far.value()
+  // Start from the last input that fits before rounding. If the inputs fit the word, the fraction
+  // is above one, so rounding lets in one more at most.
+  (limit, step) = if too_far.negative { (word.range().low, -1) } else { (word.range().high, 1) }
+  var last = limit.mul(scaling.denominator).div_rounded(scaling.numerator, :down)
+    else panic("zero's answers all fit")
+  prove word.holds(scaling.rounded(last.value())) by {
+    scaling.stays_within(last.value(), limit.value())
+  }
 
-    middle = ranges.halfway(good, bad)
-    if middle.compare(good) == 0 { return good }
-    if word.has(scaling.answer(middle)) { good = middle } else { bad = middle }
+  prove too_far.value() < last.value() <= 0 or 0 <= last.value() < too_far.value() by {
+    scaling.stays_within(too_far.value(), limit.value())
+  }
+
+  loop {
+    invariant word.holds(scaling.rounded(last.value()))
+    invariant too_far.value() < last.value() <= 0 or 0 <= last.value() < too_far.value()
+
+    next = last.add_int(step)
+    if not word.has(scaling.answer(next)) { return last }
+    last = next
   }
 }

@@ -37,11 +37,3 @@ pub fn ascending(take numbers: List<Integer>) -> List<Integer> {
   numbers.dedup()
   numbers
 }
-
-// The middle of two numbers, rounded toward the first.
-pub fn halfway(from: Integer, to: Integer) -> Integer {
-  claim result.value() == from.value() + (to.value() - from.value()) / 2
-
-  half = to.sub(from).magnitude.shr(1).to_integer()
-  if to.compare(from) < 0 { from.sub(half) } else { from.add(half) }
-}

@@ -1,14 +1,20 @@
-// Finds how far a recipe stays exact, by bisecting on each end of its range.
+// Finds how far a recipe stays exact. Go points at the first failure each way, and then those
+// failures and the range between them are judged.
 import big { Integer }
+import ./bounds
+import ./corners/corners { Corners }
+import ./formula { Formula }
 import ./ranges { Range }
 import ./recipe { Recipe }
+import ./staircase { Line }
 import ./survey { Problem }
 import ./verdict { Accepted, Counterexample }
+import ./words { two_to }
 
 // A recipe's widest range, and how it fails just past each end that isn't the end of its word.
 pub data Reach { widest: Accepted, failures: List<Counterexample> }
 
-// Starts from the input nearest zero. Gives none if the recipe fails there, or a step is undecided.
+// Starts from the input nearest zero. Gives none if the recipe fails there, or if Go is wrong.
 pub fn measure(problem: Problem, recipe: Recipe) -> Reach? {
   // The wider range is proved for the same recipe, fraction and rounding.
   claim if result is some(reach) { reach.is_about(problem, recipe) }
@@ -17,10 +23,21 @@ pub fn measure(problem: Problem, recipe: Recipe) -> Reach? {
   claim if result is some(reach) { reach.is_widest_for(problem) }
 
   start = problem.range.nearest(Integer.from_int(0))
-  alone = Problem { ..problem, range: Range { low: start, high: start } }
-  :accepted(widest) = verdict.judge(alone, recipe) else return none
-  lowered = try Reach { widest, failures: [] }.extended(:low, problem, recipe)
-  lowered.extended(:high, problem, recipe)
+  word = recipe.word.range()
+  below = first_failure(problem, recipe, Range { ..word, high: start }, toward: :low)
+  above = first_failure(problem, recipe, Range { ..word, low: start }, toward: :high)
+  range = Range {
+    low: below.map(x => x.add_int(1)) else word.low,
+    high: above.map(x => x.sub_int(1)) else word.high,
+  }
+
+  if not range.has(start) { return none }
+  :accepted(widest) = verdict.judge(Problem { ..problem, range }, recipe) else return none
+
+  var failures = List<Counterexample>()
+  if below is some(x) { failures.push(try counterexample_at(x, problem, recipe)) }
+  if above is some(x) { failures.push(try counterexample_at(x, problem, recipe)) }
+  Reach { widest, failures }
 }
 
 pub spec fn Reach.is_about(self, problem: Problem, recipe: Recipe) -> Bool {
@@ -60,79 +77,63 @@ spec fn End.beyond(self, range: Range) -> Int {
   if self == :low { range.low.value() - 1 } else { range.high.value() + 1 }
 }
 
-// How far out a number is, toward this end.
-spec fn End.outward(self, x: Integer) -> Int {
-  if self == :low { -x.value() } else { x.value() }
-}
-
-// Whether `wider` is the range with at most this end moved out.
-spec fn End.widens(self, range: Range, wider: Range) -> Bool {
-  if self == :low {
-    wider.low.value() <= range.low.value() and wider.high == range.high
-  } else {
-    wider.low == range.low and wider.high.value() >= range.high.value()
-  }
-}
-
-fn End.of(self, range: Range) -> Integer {
-  if self == :low { range.low } else { range.high }
-}
-
-fn End.moved(self, range: Range, to: Integer) -> Range {
-  if self == :low { Range { ..range, low: to } } else { Range { ..range, high: to } }
-}
-
-fn Reach.extended(self, end: End, problem: Problem, recipe: Recipe) -> Reach? {
-  proved require @is_about(problem, recipe)
-  proved require @widest.problem.range.low.value() <= @widest.problem.range.high.value()
-  claim if result is some(reach) {
-    reach.is_about(problem, recipe)
-      and end.widens(@widest.problem.range, reach.widest.problem.range)
-      and reach.is_stopped_at(end)
-      and (every failure in @failures { reach.failures.has(failure) })
-      and every failure in reach.failures {
-        @failures.has(failure) or reach.is_just_past(end, failure)
-      }
+fn counterexample_at(x: Integer, problem: Problem, recipe: Recipe) -> Counterexample? {
+  claim if result is some(found) {
+    found.input.value() == x.value()
+      and recipe.word.holds(x.value())
+      and found.recipe == recipe
+      and found.scaling == problem.scaling
   }
 
-  spec start = @widest.problem.range
-  prove verdict.is_right(recipe, problem.scaling, start.low.value())
-  prove verdict.is_right(recipe, problem.scaling, start.high.value())
-  prove recipe.word.holds(start.low.value()) and recipe.word.holds(start.high.value())
+  if not recipe.word.has(x) { return none }
+  alone = Problem { ..problem, range: Range { low: x, high: x } }
+  :refuted(found) = verdict.judge(alone, recipe) else return none
+  found
+}
 
-  var widest = @widest, failure: Counterexample? = none
-  var trial = end.of(recipe.word.range())
-  spec limit = end.outward(trial)
-  while trial.compare(end.of(widest.problem.range)) != 0 {
-    invariant widest.recipe == recipe and widest.problem.scaling == problem.scaling
-    invariant end.widens(@widest.problem.range, widest.problem.range)
+// Proposes the first of the inputs at which the recipe fails, on the way toward one of their ends.
+fn first_failure(problem: Problem, recipe: Recipe, inputs: Range, toward: End) -> Integer? {
+  zero = Line {
+    slope: Integer.from_int(0),
+    offset: Integer.from_int(0),
+    divisor: Integer.from_int(1),
+  }
 
-    // The nearest known failure is past the proved range, and the trial is halfway to it.
-    spec reached = end.outward(end.of(widest.problem.range))
-
-    invariant reached <= end.outward(trial) <= limit
-    invariant if failure is some(nearest) {
-      nearest.recipe == recipe
-        and nearest.scaling == problem.scaling
-        and reached < end.outward(nearest.input) <= limit
-        and end.outward(trial) == reached + (end.outward(nearest.input) - reached) / 2
-    } else {
-      end.outward(trial) == limit
-    }
-
-    wider = Problem { ..problem, range: end.moved(widest.problem.range, trial) }
-    match verdict.judge(wider, recipe) {
-      :accepted(accepted) => widest = accepted
-      :refuted(counterexample) => failure = counterexample
-      :misfit(_) | :undecided => return none
-    }
-
-    if failure is some(nearest) {
-      trial = ranges.halfway(end.of(widest.problem.range), nearest.input)
+  var failures = List<Integer>()
+  for track in survey.tracks(inputs, bounds.has_ties(problem, recipe)) {
+    Range { low, high } = track.magnitudes(inputs)
+    (start, stop) = if track.is_negative == (toward == :low) { (low, high) } else { (high, low) }
+    for difference in [
+      Corners.first_difference(
+        track.exact_line(problem.scaling),
+        track.recipe_line(recipe),
+        start,
+        stop,
+      ),
+      Corners.first_difference(zero, product_overflow(recipe, track.is_negative), start, stop),
+      Corners.first_difference(zero, output_overflow(recipe, track.is_negative), start, stop),
+    ] {
+      if difference is some(n) { failures.push(track.input(n)) }
     }
   }
 
-  var failures = @failures
-  if failure is some(nearest) { failures.push(nearest) }
-  Reach { widest, failures }
+  in_order = ranges.ascending(failures)
+  if toward == :low { in_order.last() } else { in_order.first() }
+}
+
+// A line in the input's magnitude, which gives 0 until the product overflows.
+fn product_overflow(recipe: Recipe, is_negative: Bool) -> Line {
+  line = Formula.of_recipe(recipe, is_negative).line
+  Line { ..line, slope: recipe.multiplier, divisor: two_to(recipe.type_of(:product).bits) }
+}
+
+// The same for the output, which overflows no later than y does.
+fn output_overflow(recipe: Recipe, is_negative: Bool) -> Line {
+  Formula { line, tie } = Formula.of_recipe(recipe, is_negative)
+  word = recipe.word.range()
+  too_large = (if is_negative { word.low } else { word.high }).abs().add_int(1)
+
+  // The tie step puts off each odd output.
+  limit = too_large.mul(line.divisor)
+  Line { ..line, divisor: if too_large.magnitude.is_odd() { limit.add(tie) } else { limit } }
 }

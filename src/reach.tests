@@ -1,3 +1,4 @@
+import random
 import ./corners/corners { Corners }
 import ./finder
 import ./helpers { between, number, plain_recipe, problem_of }
@@ -47,4 +48,33 @@ test "the reach takes a few surveys, however long the word is" (
 
   // The widest range has four tracks at most, and the input past each end has two.
   expect Corners.locate.calls.size - earlier <= 8
+}
+
+test "any constants that are right at the start have a reach, whichever way they then fail" {
+  rounding = each(Rounding.all)
+  var rng = random.new(4), measured = 0
+  for _ in 0..1500 {
+    word = IntegerType { bits: 1 + rng.below(6), is_signed: rng.below(3) > 0 }
+    denominator = 1 + rng.below(8)
+    numerator = rng.below(2 * denominator)
+    shift = rng.below(word.bits)
+    recipe = Recipe {
+      word,
+      product_words: 1 + rng.below(2),
+      multiplier: number(((numerator % denominator) << shift) / denominator + rng.below(2)),
+      shift,
+      addend: number(rng.below(1 << shift)),
+      negative_addend: number(rng.below(1 << shift)),
+      whole: number(numerator / denominator),
+      tie: number(rng.below(1 << shift) / denominator),
+    }
+
+    start = model.small(word.range().low) + rng.below(1 << word.bits)
+    problem = problem_of(numerator, denominator, rounding, start, start)
+    is_right = model.failures(problem, recipe).is_empty()
+    expect (measure(problem, recipe) is not none) == is_right
+    if is_right { measured += 1 }
+  }
+
+  expect measured > 300
 }

@@ -44,6 +44,12 @@ pub proof fn Scaling.answer_is_unique(self, x: Int, first: Int, second: Int) {
   claim first == second
 }
 
+// Rounding never takes an answer past an integer.
+pub proof fn Scaling.stays_within(self, x: Int, limit: Int) {
+  claim if x * @numerator.value() <= limit * @denominator.value() { @rounded(x) <= limit }
+  claim if x * @numerator.value() >= limit * @denominator.value() { @rounded(x) >= limit }
+}
+
 // Whether an answer may depend on which neighbor is even. An odd denominator gives no ties.
 pub fn Scaling.has_even_ties(self) -> Bool {
   @rounding == :half_even and not @denominator.magnitude.is_odd()

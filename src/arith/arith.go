@@ -2,7 +2,10 @@
 // be written as expressions.
 package arith
 
-import "math/big"
+import (
+	"math/big"
+	"slices"
+)
 
 // Zero and One are shared, and must not be changed.
 var Zero, One = big.NewInt(0), big.NewInt(1)
@@ -19,3 +22,6 @@ func Mod(a, divisor *big.Int) *big.Int      { return new(big.Int).Mod(a, divisor
 
 // Ones returns the largest number that has this many bits.
 func Ones(bits int) *big.Int { return Sub(new(big.Int).Lsh(One, uint(bits)), One) }
+
+func Min(a, b *big.Int) *big.Int { return slices.MinFunc([]*big.Int{a, b}, (*big.Int).Cmp) }
+func Max(a, b *big.Int) *big.Int { return slices.MaxFunc([]*big.Int{a, b}, (*big.Int).Cmp) }

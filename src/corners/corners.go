@@ -120,3 +120,69 @@ func outermost(line Line, remainder *big.Int, inputs Range) Range {
 		High: Sub(inputs.High, Mod(Sub(inputs.High, solution), period)),
 	}
 }
+
+// FirstDifference also takes about as many steps as Euclid's algorithm.
+func FirstDifference(a, b Line, start, stop *big.Int) *big.Int {
+	direction := big.NewInt(int64(stop.Cmp(start)))
+	fromStart := func(line Line) Line {
+		offset := Add(line.Offset, Mul(line.Slope, start))
+		return Line{Slope: Mul(line.Slope, direction), Offset: offset, Divisor: line.Divisor}
+	}
+
+	length := Add(Mul(Sub(stop, start), direction), One)
+	agreed := agreement(fromStart(a), fromStart(b), length)
+	if agreed.Cmp(length) == 0 {
+		return nil
+	}
+	return Add(start, Mul(agreed, direction))
+}
+
+// agreement returns the least input from 0 up at which the lines differ, or length if that's less.
+//
+// Take the same whole parts out of both, and they start in a level run at 0. If both then rise,
+// they agree for as long as their runs start together. With the axes swapped, those starts make
+// shorter staircases, which get the same treatment.
+func agreement(a, b Line, length *big.Int) *big.Int {
+	base := answer(a, Zero)
+	if length.Sign() == 0 || base.Cmp(answer(b, Zero)) != 0 {
+		return Zero
+	}
+
+	whole := Max(FloorDiv(a.Slope, a.Divisor), FloorDiv(b.Slope, b.Divisor))
+	a, b = leveled(a, whole, base), leveled(b, whole, base)
+
+	sharedRuns := Zero
+	if a.Slope.Sign() > 0 && b.Slope.Sign() > 0 {
+		sharedRuns = agreement(nextRuns(a), nextRuns(b), answer(a, Sub(length, One)))
+	}
+
+	for _, line := range []Line{a, b} {
+		if line.Slope.Sign() != 0 {
+			length = Min(length, answer(nextRuns(line), sharedRuns))
+		}
+	}
+	return length
+}
+
+func answer(line Line, x *big.Int) *big.Int {
+	return FloorDiv(Add(Mul(line.Slope, x), line.Offset), line.Divisor)
+}
+
+// leveled returns the line whose answers are less by whole*x + base.
+func leveled(line Line, whole, base *big.Int) Line {
+	return Line{
+		Slope:   Sub(line.Slope, Mul(whole, line.Divisor)),
+		Offset:  Sub(line.Offset, Mul(base, line.Divisor)),
+		Divisor: line.Divisor,
+	}
+}
+
+// nextRuns takes a sloping line whose first answer is 0. It returns the line that gives, for each
+// y, the first input whose answer is further from 0 than y.
+func nextRuns(line Line) Line {
+	if line.Slope.Sign() < 0 {
+		line = mirrored(line)
+	}
+	offset := Add(Sub(line.Divisor, line.Offset), Sub(line.Slope, One))
+	return Line{Slope: line.Divisor, Offset: offset, Divisor: line.Slope}
+}

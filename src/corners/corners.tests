@@ -1,5 +1,6 @@
 import big { Integer, Nat }
-import ../helpers { between, line_of }
+import random
+import ../helpers { between, line_of, number }
 
 fn is_located(line: Line, range: Range) -> Bool {
   found = Corners.locate(line, range)
@@ -38,4 +39,28 @@ test "a large line's corners pass the check" (
 ) {
   line = Line { slope: wide(slope), offset: wide(offset), divisor: wide(divisor).add_int(1) }
   expect is_located(line, Range { low: Integer.from_int(low), high: wide(length).add_int(low) })
+}
+
+test "the first difference is the one that walking along both lines meets" {
+  var rng = random.new(1)
+  for _ in 0..5000 {
+    divisor = 1 + rng.below(60)
+    slope = rng.below(3 * divisor)
+    offset = rng.below(3 * divisor) - divisor
+    a = line_of(slope, offset, divisor)
+
+    // The second line is close to the first, so that they often agree for a long way.
+    scale = 1 + rng.below(1 << rng.below(7))
+    b = line_of(
+      scale * slope + rng.below(5) - 2,
+      scale * offset + rng.below(scale + 1),
+      scale * divisor,
+    )
+
+    start = rng.below(100) - 50
+    direction = 2 * rng.below(2) - 1
+    inputs = List.filled_by(1 + rng.below(150), at => number(start + direction * at))
+    expected = inputs.first_where(x => a.divide(x).quotient != b.divide(x).quotient)
+    expect Corners.first_difference(a, b, inputs[0], inputs[inputs.size - 1]) == expected
+  }
 }
