@@ -9,7 +9,6 @@ import os
 import random
 import re
 import subprocess
-import sys
 import textwrap
 from fractions import Fraction
 
@@ -311,11 +310,11 @@ def check_every_step(word, product_words):
 
 
 check_against_every_input(random.Random(2))
-WIDEST = sys.argv[1] if len(sys.argv) > 1 else "i256"
 WORDS = ["u8", "i10", "u32", "i64", "u64"]
-found = [find(rule, word) for rule in RULES for word in WORDS * 4 + ["i128", WIDEST]]
+found = [find(rule, word) for rule in RULES for word in WORDS * 4 + ["i128", "i256", "i1024"]]
 PARTS = [(-70_000, 900), (13, 50_000), (-50_000, -13), (-40, 0), (-1, 1), (5, 5), (0, 0)]
 found += [find_in_part_of_word(rule, low, high) for rule in RULES for low, high in PARTS]
+found.append(Report("find", Fraction(11, 14), "half-even", 0, 2**64 - 1, "u64"))  # Three words, with ties.
 checked = [check_near_miss(rule, word) for rule in RULES for word in WORDS * 4]
 checked += [check_every_step(word, product_words) for product_words in (1, 2, 3) for word in WORDS * 3]
 
