@@ -135,3 +135,8 @@ test "rejected constants are shown where they first fail" {
     "Its widest exact range is 0 <= x <= 1028.\n  Just past that, at x = 1029,"
   )
 }
+
+test "a shift can be copied from a disassembly" {
+  constants = "--multiplier 0xcccccccd --shift 0x23 --product-words 2"
+  expect nodiv("check 1/10 --to 2^32-1 --round floor --word 32 {constants}") == 0
+}
