@@ -140,3 +140,23 @@ test "a shift can be copied from a disassembly" {
   constants = "--multiplier 0xcccccccd --shift 0x23 --product-words 2"
   expect nodiv("check 1/10 --to 2^32-1 --round floor --word 32 {constants}") == 0
 }
+
+test "every option that takes a number takes it in the ways that --help lists" {
+  command = each(
+    "find 3/2",
+    "check 3/2 --whole 1 --multiplier 2 --shift 2 --addend 3 --negative-addend 3 --tie 2",
+  )
+  arguments = "{command} --from 1 --to 80 --round half-even --word 16 --product-words 2"
+  expect nodiv(arguments) == 0
+  expected = Stdout.out
+
+  words = arguments.words().map(word => "{word}")
+  for at, word in words {
+    n = word.to_int() else continue
+    for spelling in ["0x{n.hex(1)}", "0_{n}", "10^0+{n - 1}", "2^7-{128 - n}"] {
+      Stdout.out.clear()
+      expect nodiv("{words[..at].join(" ")} {spelling} {words[at + 1..].join(" ")}") == 0
+      expect Stdout.out == expected
+    }
+  }
+}
