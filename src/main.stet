@@ -3,14 +3,14 @@ import big { Integer }
 import cli
 import io
 import ./finder
-import ./notation { Constant, Fraction, Number }
+import ./notation { Bits, Constant, Fraction, Number, Shift, Words }
 import ./ranges { Range }
-import ./recipe { ProductWords, Recipe }
+import ./recipe { Recipe }
 import ./report { Report }
 import ./scaling { Rounding, Scaling }
 import ./survey { Problem }
 import ./verdict
-import ./words { IntegerType, Word, WordBits }
+import ./words { IntegerType, Word }
 
 // Finds and checks multiply-and-shift recipes for scaling integers by a fraction P/Q.
 // Numbers may be written as 1_000, 0xff, 10^9 or 2^32-1.
@@ -18,7 +18,7 @@ data Options {
   from: Number?,       // the lowest input (default: 0)
   to: Number,          // the highest input
   rounding: Rounding,  // how answers are rounded
-  bits: WordBits,      // the size of the input and the answer
+  bits: Bits,          // the size of the input and the answer (1 to 65536)
   signed: Bool,        // the word is signed, even if no input is negative
   command: Command,
 }
@@ -28,17 +28,17 @@ type Command =
   | check(fraction: Fraction, Check)  // prove or disprove your own constants
 
 data Find {
-  product_words: ProductWords = 3,  // the most words that the product may take
+  product_words: Words = Words { value: 3 },  // the most words that the product may take (1 to 3)
 }
 
 data Check {
-  multiplier: Constant,             // y = (|x| * M + A) >> S, and then takes the sign of x
-  shift: Size,                      // how many bits to shift out
-  addend: Constant?,                // added before the shift (default: 0)
-  negative_addend: Constant?,       // the addend if x is negative (default: the same)
-  whole: Constant?,                 // add |x| * K to y
-  tie: Constant?,                   // round y down to even if the bits shifted out are below T
-  product_words: ProductWords = 1,  // how many words hold |x| * M + A
+  multiplier: Constant,  // y = (|x| * M + A) >> S, and then takes the sign of x
+  shift: Shift,  // how many bits to shift out
+  addend: Constant?,  // added before the shift (default: 0)
+  negative_addend: Constant?,  // the addend if x is negative (default: the same)
+  whole: Constant?,  // add |x| * K to y
+  tie: Constant?,  // round y down to even if the bits shifted out are below T
+  product_words: Words = Words { value: 1 },  // how many words hold |x| * M + A (1 to 3)
 }
 
 Options is cli.Cli {
@@ -49,7 +49,7 @@ Options is cli.Cli {
   command as "COMMAND"
 }
 
-Find is cli.Cli
+Find is cli.Cli { product_words as "--product-words N" }
 
 Check is cli.Cli {
   multiplier as "--multiplier M",
@@ -57,7 +57,8 @@ Check is cli.Cli {
   addend as "--addend A",
   negative_addend as "--negative-addend A",
   whole as "--whole K",
-  tie as "--tie T"
+  tie as "--tie T",
+  product_words as "--product-words N"
 }
 
 fn Check.recipe(self, word: Word) -> Recipe {
@@ -65,9 +66,9 @@ fn Check.recipe(self, word: Word) -> Recipe {
   addend = @addend?.value else zero
   Recipe {
     word,
-    product_words: @product_words,
+    product_words: @product_words.value,
     multiplier: @multiplier.value,
-    shift: @shift,
+    shift: @shift.value,
     addend,
     negative_addend: @negative_addend?.value else addend,
     whole: @whole?.value else zero,
@@ -81,7 +82,7 @@ fn Options.range(self) -> Range {
 
 fn Options.word(self) -> Word {
   has_negatives = @range().low.compare(Integer.from_int(0)) < 0
-  IntegerType { bits: @bits, is_signed: @signed or has_negatives }
+  IntegerType { bits: @bits.value, is_signed: @signed or has_negatives }
 }
 
 fn Options.problem(self, fraction: Fraction) -> Problem {
@@ -116,16 +117,16 @@ spec fn Options.lowest_input(self) -> Int {
 }
 
 spec fn Options.names(self, word: Word) -> Bool {
-  word.bits == @bits and word.is_signed == (@signed or @lowest_input() < 0)
+  word.bits == @bits.value and word.is_signed == (@signed or @lowest_input() < 0)
 }
 
 // Whether the recipe is for the user's machine and, with `check`, has the user's own constants.
 spec fn Options.allows(self, recipe: Recipe) -> Bool {
   @names(recipe.word) and match @command {
-    :find(_, limits) => recipe.product_words <= limits.product_words
-    :check(_, given) => recipe.product_words == given.product_words
+    :find(_, limits) => recipe.product_words <= limits.product_words.value
+    :check(_, given) => recipe.product_words == given.product_words.value
       and recipe.multiplier == given.multiplier.value
-      and recipe.shift == given.shift
+      and recipe.shift == given.shift.value
       and recipe.addend.value() == value_or(given.addend, 0)
       and recipe.negative_addend.value() == value_or(given.negative_addend, recipe.addend.value())
       and recipe.whole.value() == value_or(given.whole, 0)
@@ -169,9 +170,9 @@ fn run(options: Options) -> Report {
   word = options.word()
   match options.command {
     :find(fraction, Find { product_words }) => report.of_finding(
-      finder.find(options.problem(fraction), word, product_words),
+      finder.find(options.problem(fraction), word, product_words.value),
       word,
-      product_words,
+      product_words.value,
     )
     :check(fraction, constants) => {
       problem = options.problem(fraction)

@@ -72,6 +72,9 @@ test "a mistake on the command line is named" {
     ("1/3 --from -129 --to 0 --word 8", "--from doesn't fit in i8"),
     ("1/0 --to 9 --word 8", "FRACTION must be P/Q"),
     ("1/3 --to 9 --word 0", "--word must be"),
+    ("1/3 --to 9 --word 2^16+1", "--word must be"),
+    ("1/3 --to 9 --word 2^64+8", "--word must be"),
+    ("1/3 --to 9 --word 8 --product-words 4", "--product-words must be"),
   )
   expect nodiv("find {arguments} --round floor") == 2
   expect Stdout.out == "" and Log.lines.any(line => line.contains(message))

@@ -1,7 +1,9 @@
 // How numbers and fractions are written on the command line.
 import big { Integer, Nat }
 import system
+import ./recipe { ProductWords }
 import ./scaling { Natural, Positive }
+import ./words { WordBits }
 
 // Decimal, or hexadecimal after 0x, with any underscores.
 fn parse_digits(text: Str) -> Integer? {
@@ -46,6 +48,32 @@ pub Constant is Shown, FromText {
   misfit = "must be an integer that isn't negative, such as 205, 0xcd or 2^10"
   fn text(self) -> Text { "{@value}" }
   fn read(text: Str) -> Constant? { Constant { value: try Natural.of(try parse_number(text)) } }
+}
+
+fn parse_count(text: Str) -> Int? { (try parse_number(text)).to_int() }
+
+pub data Shift { value: Size }
+
+pub Shift is Shown, FromText {
+  misfit = "must be a number of bits, such as 35 or 0x23"
+  fn text(self) -> Text { "{@value}" }
+  fn read(text: Str) -> Shift? { Shift { value: try Size.of(try parse_count(text)) } }
+}
+
+pub data Bits { value: WordBits }
+
+pub Bits is Shown, FromText {
+  misfit = "must be an integer from 1 to 65536"
+  fn text(self) -> Text { "{@value}" }
+  fn read(text: Str) -> Bits? { Bits { value: try WordBits.of(try parse_count(text)) } }
+}
+
+pub data Words { value: ProductWords }
+
+pub Words is Shown, FromText {
+  misfit = "must be 1, 2 or 3"
+  fn text(self) -> Text { "{@value}" }
+  fn read(text: Str) -> Words? { Words { value: try ProductWords.of(try parse_count(text)) } }
 }
 
 pub data Fraction { numerator: Natural, denominator: Positive }
