@@ -157,6 +157,13 @@ fn run(options: Options) -> Report {
       and not verdict.is_right(found.recipe, problem.scaling, found.input.value())
   }
 
+  // They're rejected with no counterexample only if they really don't fit the user's machine.
+  claim if result is :misfit(_) {
+    options.command is :check(_, given)
+      and options.allows(given.recipe(options.word()))
+      and not given.recipe(options.word()).fits_machine()
+  }
+
   // If an answer is said to overflow the user's word, it does.
   claim if result is :answer_overflows(sample, last_fit, word) {
     options.command is :find(fraction, _)

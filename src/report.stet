@@ -39,7 +39,7 @@ pub fn of_finding(finding: Finding, word: Word, max_product_words: ProductWords)
     finding == :answer_overflows(sample, last_fit) and named == word
   }
 
-  claim result is not :refuted(_, _, _) and result.has_its_own_reach()
+  claim result is not :refuted(_, _, _) | :misfit(_) and result.has_its_own_reach()
 
   match finding {
     :found(accepted) => :accepted(accepted, reach.measure(accepted.problem, accepted.recipe))
@@ -53,6 +53,7 @@ pub fn of_verdict(problem: Problem, verdict: Verdict) -> Report {
   claim (result is :accepted(_, _)) == (verdict is :accepted(_))
   claim if result is :accepted(accepted, _) { verdict == :accepted(accepted) }
   claim if result is :refuted(asked, found, _) { asked == problem and verdict == :refuted(found) }
+  claim (result is :misfit(_)) == (verdict is :misfit(_))
   claim result is not :answer_overflows(_, _, _) and result.has_its_own_reach()
 
   match verdict {

@@ -103,6 +103,8 @@ pub fn judge(problem: Problem, recipe: Recipe) -> Verdict {
       and problem.range.covers(found.input.value())
   }
 
+  claim (result is :misfit(_)) != recipe.fits_machine()
+
   if recipe.misfit() is some(misfit) { return :misfit(misfit) }
 
   sections = problem.survey(bounds.has_ties(problem, recipe))
