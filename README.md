@@ -79,8 +79,12 @@ constant in the general recipe:
     if t % 2^shift < tie: y -= y & 1
     return -y if x < 0 else y
 
+The verdict is about that recipe, in which t and y are unsigned even if x is signed. It says nothing
+of code that shifts a negative product, or keeps the product in a signed type.
+
 The exit code is 0 for an accepted recipe, 1 for a rejected one or none, 2 for a mistake in the
-command line, and 3 if a recipe was neither proved nor disproved.
+command line or a missing main.foreign, 3 if a recipe was neither proved nor disproved, and 101 if
+the report couldn't be written.
 
 ## How it works
 
@@ -107,6 +111,8 @@ For both commands, and every fraction, range, rounding rule and word, whatever t
   input in the word, and overflow just where it does. No constant or shift is too wide for its line.
 - **A counterexample** really fails: either the value that it names overflows, or nothing does and
   the answer is wrong. The one that rejects your constants is in your range.
+- **Constants that are said not to fit the machine** really don't. Any others are rejected only with
+  a counterexample.
 - **The widest range,** when one is shown, is exact with no overflow too, and has the requested
   input that's nearest zero. At each end, either the word stops or the next input is a
   counterexample.
@@ -137,6 +143,7 @@ or never ends, and would allow every recipe to be left undecided.
   for.
 - **That there's a result:** that a verdict is always reached, that a widest range is shown, and
   that `find` succeeds whenever the answers fit the word and it may use three words. Small cases are
-  compared with a model that tries every input.
-- **That `find` gives the simplest recipe,** and misses no one-word recipe.
+  compared with a model that tries every input, and test/speed.sh times long words.
+- **That `find` gives the simplest recipe,** and misses no one-word recipe. For 5-bit words, it's
+  compared with a search of all the constants. Nothing tests that it misses no two-word recipe.
 - **Which reason is given** for constants that don't fit the machine.
