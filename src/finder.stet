@@ -90,6 +90,8 @@ fn last_input_that_fits(scaling: Scaling, word: Word, too_far: Integer) -> Integ
 
   loop {
     invariant word.holds(scaling.rounded(last.value()))
+
+    // It never reaches too_far, whose answer doesn't fit.
     invariant too_far.value() < last.value() <= 0 or 0 <= last.value() < too_far.value()
 
     next = last.add_int(step)
