@@ -1,17 +1,7 @@
 # Notes
 
 ## Open questions
-- Does "no intermediate overflow" mean that every value fits in one word? Most real recipes use the
-  double-width product that hardware gives, so a recipe states whether its product takes one, two or
-  three words. `find` takes the narrowest that works, and prints each value's width. `check` can't
-  see the user's code, so it assumes one word unless told otherwise.
-- The spec doesn't say whether inputs or fractions may be negative. Inputs may be, since clock
-  differences are. A negative fraction is refused: scale by its magnitude, and negate the answer.
-- Should `check` also know the signed recipes that compilers use? It works on |x| in unsigned
-  types, as its report shows. So it accepts a multiplier of 1 and a shift of 2 for 1/4 toward zero,
-  though `x >> 2` in Go or C gives -1 for -1.
-- Is a narrower product, or no whole part, worth a tie step? `find` takes it to be. So 441/480 up to
-  8300, rounded down in 32 bits, gets four lines in one word, where two lines in two words would do.
+None.
 
 ## Rules that must always hold
 1. An accepted recipe gives the exactly rounded answer for every input in my range.
@@ -19,14 +9,22 @@
 3. Every counterexample really fails, and the one that rejects my constants is in my range.
 4. A recipe that is neither proved nor disproved is never accepted, whatever the Go code says.
 5. The recipe, inequalities and test cases that I'm shown are the ones that were proved.
+6. `find` gives me a tie step only if no exact recipe without one fits within my `--product-words`.
+7. `find` gives me a recipe whenever one fits within my `--product-words`, even if it takes a tie
+   step. So no order of preference costs a request its recipe.
 
 ## Other rules
+- A product may take one, two or three words, and `check` assumes one unless it's told otherwise.
+- Inputs may be negative. A negative fraction is refused.
+- `check` judges the recipe that it prints, which works on the magnitude of x in unsigned types.
 - A range includes both ends. The input and the answer have the same type, which is signed if
   `--from` is negative or `--signed` is given. All the values between them are unsigned.
 - An overflow is a failure even if wrapping around would happen to give the right answer.
 - Constants that don't fit the machine are rejected with the reason, and no counterexample.
-- `find` prefers a narrower product, then no whole part, then no tie step, then fewer addends, then
-  a smaller shift. It may use a tie step with any rounding rule.
+- Among the recipes that `--product-words` allows, `find` prefers no tie step, then a narrower
+  product, then no whole part, then fewer addends, then a smaller shift. So it takes three words
+  only if no recipe that it should prefer fits in two. That holds for every rounding rule, and any
+  of them may get a tie step.
 - The widest exact range is the unbroken one around the requested input nearest zero. It isn't
   shown if the recipe fails there. The failures "just past" it may be outside the requested range.
 - A fraction needs its slash, since a bare 10 could mean either a factor or a divisor.
