@@ -34,7 +34,8 @@ spec fn is_last_fit(scaling: Scaling, word: Word, too_far: Int, x: Int) -> Bool 
     and not word.holds(scaling.rounded(next))
 }
 
-// Uses the narrowest product that works.
+// Prefers no tie step, and then the narrowest product. A tie step is the last resort for any rule,
+// since it can make do with a smaller shift even if no answer is a tie.
 pub fn find(problem: Problem, word: Word, max_product_words: ProductWords) -> Finding {
   // What's found is for the problem and the machine that were asked about.
   claim if result is :found(accepted) {
@@ -60,11 +61,15 @@ pub fn find(problem: Problem, word: Word, max_product_words: ProductWords) -> Fi
   }
 
   whole = Scaling { ..scaling, rounding: :floor }.answer(Integer.from_int(1))
-  for product_words in 1..=max_product_words {
-    candidate = Search.derive(Request { samples, word, product_words, whole }) else continue
-    if candidate.word != word or candidate.product_words != product_words { return :unproved }
-    :accepted(accepted) = verdict.judge(problem, candidate) else return :unproved
-    return :found(accepted)
+  for allows_tie_step in [false, true] {
+    for product_words in 1..=max_product_words {
+      candidate = Search.derive(Request { samples, word, product_words, allows_tie_step, whole })
+        else continue
+      if candidate.word != word or candidate.product_words != product_words { return :unproved }
+      if not allows_tie_step and not candidate.tie.is_zero() { return :unproved }
+      :accepted(accepted) = verdict.judge(problem, candidate) else return :unproved
+      return :found(accepted)
+    }
   }
 
   :nothing

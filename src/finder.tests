@@ -48,7 +48,7 @@ test "a fraction of at most one has a recipe for every 64-bit input" (
   expect find(Problem { scaling, range: word.range() }, word, 3) is :found(_)
 }
 
-// No whole part comes first, then no tie step, then fewer addends, and then a smaller shift.
+// No tie step comes first, then no whole part, then fewer addends, and then a smaller shift.
 fn rank(recipe: Recipe) -> (Bool, Bool, Int, Int) {
   addends = if recipe.addend != recipe.negative_addend {
     2
@@ -58,7 +58,7 @@ fn rank(recipe: Recipe) -> (Bool, Bool, Int, Int) {
     1
   }
 
-  (not recipe.whole.is_zero(), not recipe.tie.is_zero(), addends, recipe.shift)
+  (not recipe.tie.is_zero(), not recipe.whole.is_zero(), addends, recipe.shift)
 }
 
 // Every one-word addend with which the recipe is right for all these inputs.
@@ -138,7 +138,7 @@ fn recipe_for(problem: Problem, word: Word) -> Recipe {
   accepted.recipe
 }
 
-test "a whole part is used only to keep the product narrow" {
+test "a whole part is used once it keeps the product narrow" {
   byte = IntegerType { bits: 8 }
   expect recipe_for(problem_of(3, 2, :floor, 0, 85), byte) == plain_recipe(8, 1, 3, 1)
   expect recipe_for(problem_of(3, 2, :floor, 0, 86), byte)
@@ -157,4 +157,13 @@ test "a candidate that's wrong, or is for another machine, isn't passed on" {
     each(plain_recipe(32, 1, 204, 11), plain_recipe(64, 1, 205, 11), plain_recipe(32, 2, 205, 11))
   )
   expect find(problem_of(1, 10, :floor, 0, 1000), IntegerType { bits: 32 }, 1) is :unproved
+}
+
+test "an exact candidate isn't passed on if it has a tie step that wasn't asked for" {
+  problem = problem_of(441, 480, :floor, 0, 8300)
+  candidate = Recipe { ..plain_recipe(32, 1, 0x3accd, 18), tie: number(2) }
+  expect verdict.judge(problem, candidate) is :accepted(_)
+
+  Search.derive.answer_next(candidate)
+  expect find(problem, candidate.word, 3) is :unproved
 }

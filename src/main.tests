@@ -58,6 +58,70 @@ test "a tie step stretches the range of a one-word recipe" {
   expect nodiv("find 441/480 --to 8300 --round floor --word 32 --product-words 1") == 0
 }
 
+// The body of the recipe that a command accepts.
+fn recipe_lines(arguments: Str) -> List<Text> {
+  Stdout.out.clear()
+  expect nodiv(arguments) == 0
+  Stdout.out.utf8_lossy().split_text("\n\n")[1].lines()[2..].map(line => "{line.trim()}")
+}
+
+test "a wider product is better than a tie step" {
+  expect recipe_lines("find 441/480 --to 8300 --round floor --word 32")
+    == ["t: u64 = x * 0x1d6667", "y: u32 = t >> 21", "return y"]
+
+  expect recipe_lines("find 1024/3600 --to 3599 --round ceiling --word 16") == [
+    "low: u32 = x * 18059 + 63185",
+    "high: u32 = x * 2 + 7 + (low >> 16)",
+    "y: u16 = high >> 3",
+    "return y",
+  ]
+
+  expect recipe_lines("find 1193182/48000 --from -48000 --to 48000 --round ceiling --word 32") == [
+    "n: u32 = abs(x)",
+    "t: u64 = n * 0x1b746509 + (0 if x < 0 else 0x1fffa379)",
+    "y: u32 = n * 24 + (t >> 29)",
+    "return -y if x < 0 else y",
+  ]
+}
+
+test "a whole part is better than a tie step" {
+  expect recipe_lines("find 90000/1023 --to 1023 --round toward-zero --word 32")
+    == ["t: u32 = x * 0x1f3fd", "y: u32 = x * 87 + (t >> 17)", "return y"]
+}
+
+test "a tie step is used if nothing else fits within --product-words" {
+  expect recipe_lines("find 441/480 --to 8300 --round floor --word 32 --product-words 1") == [
+    "t: u32 = x * 0x3accd",
+    "y: u32 = t >> 18",
+    "rest: u32 = t & 0x3ffff",
+    "if rest < 2: y -= y & 1",
+    "return y",
+  ]
+
+  expect recipe_lines("find 1024/3600 --to 3599 --round ceiling --word 16 --product-words 2") == [
+    "t: u32 = x * 37283 + 0x1fd99",
+    "y: u16 = t >> 17",
+    "rest: u32 = t & 0x1ffff",
+    "if rest < 391: y -= y & 1",
+    "return y",
+  ]
+}
+
+test "a tie step that no width can do without gets the narrowest product" {
+  expect recipe_lines("find 255/1000 --to 1000 --round half-even --word 32") == [
+    "t: u32 = x * 2089 + 4092",
+    "y: u32 = t >> 13",
+    "rest: u32 = t & 0x1fff",
+    "if rest < 25: y -= y & 1",
+    "return y",
+  ]
+}
+
+test "a whole part is better than a third word" {
+  expect recipe_lines("find 60000/255 --to 255 --round half-away --word 16")
+    == ["t: u32 = x * 301 + 526", "y: u16 = x * 235 + (t >> 10)", "return y"]
+}
+
 test "a wrong candidate from Go isn't printed" {
   Search.derive.answer_next(plain_recipe(32, 1, 204, 11))
   expect nodiv("find 1/10 --to 1000 --round floor --word 32") == 3

@@ -14,16 +14,7 @@ import (
 	. "nodiv/src/arith"
 )
 
-// A shape says which steps a recipe has. With two addends, each sign has its own.
-type shape struct {
-	addends    int
-	hasTieStep bool
-}
-
-// The simplest come first. Even if no answer is a tie, the tie step can make do with a smaller shift.
-var shapes = []shape{{0, false}, {1, false}, {2, false}, {0, true}, {1, true}, {2, true}}
-
-// Derive prefers no whole part, then the fewest steps, and then the smallest shift.
+// Derive prefers no whole part, then the fewest addends, and then the smallest shift.
 func Derive(request Request) *Recipe {
 	bits := request.Word.Bits
 	wholes := []*big.Int{Zero}
@@ -38,8 +29,8 @@ func Derive(request Request) *Recipe {
 	}
 
 	for _, whole := range wholes {
-		for _, shape := range shapes {
-			at := func(shift int) *Recipe { return attempt{request, shape, whole, shift}.solve() }
+		for addends := 0; addends <= 2; addends++ {
+			at := func(shift int) *Recipe { return attempt{request, addends, whole, shift}.solve() }
 			shift := sort.Search(lastShift, func(shift int) bool { return at(shift) != nil })
 			if recipe := at(max(shift, firstShift)); recipe != nil && fits(recipe, request.Samples) {
 				return recipe
@@ -108,7 +99,7 @@ func (b bounds) leastAddend(multiplier, threshold *big.Int) *big.Int {
 
 type attempt struct {
 	request Request
-	shape   shape
+	addends int // With two, each sign has its own.
 	whole   *big.Int
 	shift   int
 }
@@ -120,7 +111,7 @@ func (a attempt) window(sample Sample) (lower, upper bound) {
 	lower, upper = bound{n, least, 0}, bound{n, Add(least, Ones(a.shift)), 0}
 
 	// The tie step moves each boundary from an even answer to an odd one up by the threshold.
-	if a.shape.hasTieStep {
+	if a.request.AllowsTieStep {
 		if answer.Bit(0) == 0 {
 			upper.ties = 1
 		} else {
@@ -135,7 +126,7 @@ func (a attempt) window(sample Sample) (lower, upper bound) {
 func (a attempt) groups() []bounds {
 	zero := bound{Zero, Zero, 0}
 	groups := []bounds{{lower: []bound{zero}}}
-	switch a.shape.addends {
+	switch a.addends {
 	case 0:
 		groups[0].upper = []bound{zero}
 	case 2:

@@ -9,6 +9,7 @@ pub data Request {
   samples: List<Sample>,
   word: Word,
   product_words: ProductWords,
+  allows_tie_step: Bool,
   whole: Integer,  // The fraction's whole part, which a recipe may multiply by separately.
 }
 
