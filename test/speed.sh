@@ -18,6 +18,9 @@ is_quick 1 "range is 0 <= x <= 1028." \
   check 1/10 --to 2000 --round floor --word 65536 --multiplier 205 --shift 11
 is_quick 1 "Answers fit as far as" find 10^39000/10^38999+7 --to 2^65535 --round floor --word 65536
 
+# No width can do without a tie step here, and each is tried first.
+is_quick 0 "if rest <" find 17/14 --from -2^65534 --to 2^65534 --round half-even --word 65536
+
 long_fraction=$(python3 -c 'print(f"{3**645}/{2 * 7**364}")')
 is_quick 0 "Just past that" \
   find "$long_fraction" --from -2^1021 --to 2^1021 --round half-even --word 1024

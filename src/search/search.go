@@ -31,6 +31,9 @@ func Derive(request Request) *Recipe {
 	for _, whole := range wholes {
 		for addends := 0; addends <= 2; addends++ {
 			at := func(shift int) *Recipe { return attempt{request, addends, whole, shift}.solve() }
+			if at(lastShift) == nil {
+				continue // No smaller shift has a solution either, which bisecting is slow to find out.
+			}
 			shift := sort.Search(lastShift, func(shift int) bool { return at(shift) != nil })
 			if recipe := at(max(shift, firstShift)); recipe != nil && fits(recipe, request.Samples) {
 				return recipe
