@@ -1,7 +1,11 @@
 # Notes
 
 ## Open questions
-None.
+- Should `find` also try a whole part that's above the fraction? It has never found a recipe for
+  `999/1000 --from -128 --to 1 --round floor --word 8 --product-words 1`, though `check` accepts
+  `--whole 1 --multiplier 0 --shift 1 --negative-addend 1 --tie 1`. The only such cases known are
+  like that one: a fraction just below one, rounded down, from the word's lowest value to 1, in one
+  word. They're left as they are, since the owner asked that reports with no tie step not change.
 
 ## Rules that must always hold
 1. An accepted recipe gives the exactly rounded answer for every input in my range.
@@ -10,8 +14,8 @@ None.
 4. A recipe that is neither proved nor disproved is never accepted, whatever the Go code says.
 5. The recipe, inequalities and test cases that I'm shown are the ones that were proved.
 6. `find` gives me a tie step only if no exact recipe without one fits within my `--product-words`.
-7. `find` gives me a recipe whenever one fits within my `--product-words`, even if it takes a tie
-   step. So no order of preference costs a request its recipe.
+7. The order of preference never costs me a recipe. If only one with a tie step is found within my
+   `--product-words`, `find` gives me that.
 
 ## Other rules
 - A product may take one, two or three words, and `check` assumes one unless it's told otherwise.

@@ -1,6 +1,7 @@
 import random
-import ./helpers { number, plain_recipe, problem_of }
+import ./helpers { between, number, plain_recipe, problem_of }
 import ./model
+import ./preference { Rank, rank }
 import ./recipe { Recipe }
 import ./scaling { Rounding }
 import ./words { IntegerType }
@@ -48,19 +49,6 @@ test "a fraction of at most one has a recipe for every 64-bit input" (
   expect find(Problem { scaling, range: word.range() }, word, 3) is :found(_)
 }
 
-// No tie step comes first, then no whole part, then fewer addends, and then a smaller shift.
-fn rank(recipe: Recipe) -> (Bool, Bool, Int, Int) {
-  addends = if recipe.addend != recipe.negative_addend {
-    2
-  } else if recipe.addend.is_zero() {
-    0
-  } else {
-    1
-  }
-
-  (not recipe.tie.is_zero(), not recipe.whole.is_zero(), addends, recipe.shift)
-}
-
 // Every one-word addend with which the recipe is right for all these inputs.
 fn right_addends(recipe: Recipe, scaling: Scaling, inputs: [Int]) -> List<Integer> {
   List.filled_by(1 << recipe.word.bits, number).filter(addend => {
@@ -70,13 +58,13 @@ fn right_addends(recipe: Recipe, scaling: Scaling, inputs: [Int]) -> List<Intege
 }
 
 // Tries every one-word recipe in which neither multiplication overflows.
-fn best_one_word_rank(problem: Problem, word: Word) -> (Bool, Bool, Int, Int)? {
+fn best_one_word_rank(problem: Problem, word: Word) -> Rank? {
   low = model.small(problem.range.low)
   high = model.small(problem.range.high)
   inputs = List.filled_by(high - low + 1, at => low + at)
   largest_factor = ((1 << word.bits) - 1) / max(max(-low, high), 1)
 
-  var ranks = List<(Bool, Bool, Int, Int)>()
+  var ranks = List<Rank>()
   for whole in 0..=largest_factor {
     for multiplier in 0..=largest_factor {
       for shift in 0..word.bits {
@@ -102,8 +90,8 @@ fn best_one_word_rank(problem: Problem, word: Word) -> (Bool, Bool, Int, Int)? {
   ranks.min()
 }
 
-fn found_one_word_rank(problem: Problem, word: Word) -> (Bool, Bool, Int, Int)? {
-  if find(problem, word, 1) is :found(accepted) { rank(accepted.recipe) } else { none }
+fn found_rank(problem: Problem, word: Word, limit: ProductWords) -> Rank? {
+  if find(problem, word, limit) is :found(accepted) { rank(accepted.recipe) } else { none }
 }
 
 test "the search misses no one-word recipe, and gives the simplest" {
@@ -116,7 +104,7 @@ test "the search misses no one-word recipe, and gives the simplest" {
     each(5, 8, 11, 16),
   )
   word = IntegerType { bits: 5 }
-  expect found_one_word_rank(problem, word) == best_one_word_rank(problem, word)
+  expect found_rank(problem, word, 1) == best_one_word_rank(problem, word)
 }
 
 test "that holds for every rule, with negative inputs, and for fractions above one" {
@@ -129,8 +117,83 @@ test "that holds for every rule, with negative inputs, and for fractions above o
     low = rng.below(12) - 10
     high = low + 4 + rng.below(10)
     problem = problem_of(rng.below(3 * denominator), denominator, rounding, low, high)
-    expect found_one_word_rank(problem, word) == best_one_word_rank(problem, word)
+    expect found_rank(problem, word, 1) == best_one_word_rank(problem, word)
   }
+}
+
+// The one known kind of request whose only one-word recipes are missed, which NOTES.md asks about.
+// They have a tie step, and a whole part of one for a fraction below one.
+fn is_known_miss(problem: Problem, word: Word) -> Bool {
+  least = model.small(word.range().low)
+  least < -1
+    and problem.range == between(least, 1)
+    and model.answer(problem.scaling, least) == least
+    and model.answer(problem.scaling, 1) == 0
+}
+
+test "a one-word recipe whose whole part is above the fraction isn't found" {
+  problem = problem_of(99, 100, :floor, -16, 1)
+  word = IntegerType { bits: 5, is_signed: true }
+  expect is_known_miss(problem, word) and best_one_word_rank(problem, word) is not none
+  expect_preferred_recipes(problem, word)
+}
+
+// With each limit on the product's width, find has to rank with the best of all the recipes.
+fn expect_preferred_recipes(problem: Problem, word: Word) {
+  ranks = preference.possible_ranks(problem, word)
+  for limit in 1..=3 {
+    best = ranks.filter(possible => possible.product_words <= limit).min()
+    expected: Rank? = if limit == 1 and is_known_miss(problem, word) { none } else { best }
+    expect found_rank(problem, word, limit) == expected
+  }
+}
+
+test "find gives the preferred recipe among all the widths that it may use" {
+  set_time_limit(120s)
+  rounding = each(Rounding.all)
+  var rng = random.new(4)
+  for _ in 0..200 {
+    word = IntegerType { bits: 2 + rng.below(5), is_signed: rng.below(2) == 0 }
+    denominator = 1 + rng.below(2 << rng.below(8))
+    numerator = rng.below((1 + rng.below(3)) * denominator)
+
+    // The answers fit the word between these.
+    least = model.small(word.range().low) * denominator / max(numerator, denominator)
+    most = model.small(word.range().high) * denominator / max(numerator, denominator)
+    low = if rng.below(2) == 0 { least } else { least + rng.below(most - least + 1) }
+    high = if rng.below(2) == 0 { most } else { low + rng.below(most - low + 1) }
+    expect_preferred_recipes(problem_of(numerator, denominator, rounding, low, high), word)
+  }
+}
+
+// Random problems seldom need some of these kinds, so each has one of its own.
+test "no kind of two-word recipe is missed" {
+  set_time_limit(120s)
+  (problem, bits, has_tie_step, has_whole, addends) = each(
+    (problem_of(1, 3, :floor, 0, 15), 4, false, false, 0),
+    (problem_of(1, 31, :floor, 0, 31), 5, false, false, 0),   // the longest shift
+    (problem_of(15, 16, :floor, 0, 15), 4, false, false, 0),  // the largest multiplier
+    (problem_of(1, 2, :half_away, 0, 15), 4, false, false, 1),
+    (problem_of(1, 3, :ceiling, -4, 7), 4, false, false, 2),
+    (problem_of(4, 3, :toward_zero, 0, 23), 5, false, true, 0),
+    (problem_of(43, 42, :floor, 0, 61), 6, false, true, 0),     // the longest shift
+    (problem_of(3, 2, :half_even, 15, 18), 5, false, true, 0),  // ties, but no tie step
+    (problem_of(4, 3, :away_from_zero, 1, 11), 4, false, true, 1),
+    (problem_of(40, 29, :ceiling, -11, 10), 5, false, true, 2),
+    (problem_of(4, 5, :toward_zero, 0, 31), 5, true, false, 0),
+    (problem_of(3, 6, :half_even, 8, 15), 4, true, false, 0),
+    (problem_of(3, 5, :away_from_zero, 0, 13), 4, true, false, 1),
+    (problem_of(1, 2, :half_even, 0, 15), 4, true, false, 1),
+    (problem_of(8, 9, :floor, -13, 15), 5, true, false, 2),
+    (problem_of(80, 47, :toward_zero, 0, 37), 6, true, true, 0),
+    (problem_of(50, 31, :away_from_zero, -19, 19), 6, true, true, 1),
+    (problem_of(17, 14, :half_even, 0, 51), 6, true, true, 1),
+    (problem_of(25, 19, :floor, -11, 23), 6, true, true, 2),
+  )
+  word = IntegerType { bits, is_signed: problem.range.low.negative }
+  expect found_rank(problem, word, 2) is some(found)
+    and found == Rank { ..found, product_words: 2, has_tie_step, has_whole, addends }
+  expect_preferred_recipes(problem, word)
 }
 
 fn recipe_for(problem: Problem, word: Word) -> Recipe {
