@@ -2,6 +2,7 @@ import random
 import ./helpers { between, number, plain_recipe, problem_of }
 import ./model
 import ./preference { Rank, rank }
+import ./ranges { Range }
 import ./recipe { Recipe }
 import ./scaling { Rounding }
 import ./words { IntegerType }
@@ -194,6 +195,61 @@ test "no kind of two-word recipe is missed" {
   expect found_rank(problem, word, 2) is some(found)
     and found == Rank { ..found, product_words: 2, has_tie_step, has_whole, addends }
   expect_preferred_recipes(problem, word)
+}
+
+// Long words have too many recipes to try. So this takes what's found for a one-word product of
+// each length, and keeps the ways of writing it for this word that check would accept.
+fn rival_ranks(problem: Problem, word: Word) -> List<Rank> {
+  var sources = List<Recipe>()
+  for bits in word.bits..=2 * word.bits {
+    :found(accepted) = find(problem, IntegerType { ..word, bits }, 1) else continue
+    sources.push_unique(Recipe { ..accepted.recipe, word })
+  }
+
+  var ranks = List<Rank>()
+  for source in sources {
+    slope = source.whole.shl(source.shift).add(source.multiplier)
+    for whole in [number(0), slope.magnitude.shr(source.shift).to_integer()] {
+      multiplier = slope.sub(whole.shl(source.shift))
+      for product_words in 1..=3 {
+        rival = Recipe { ..source, product_words, whole, multiplier }
+        if verdict.judge(problem, rival) is :accepted(_) { ranks.push(rank(rival)) }
+      }
+    }
+  }
+
+  ranks
+}
+
+test "in a real word, no recipe from another word beats find's" {
+  set_time_limit(120s)
+  bits = each(16, 32, 64)
+  var rng = random.new(5), kinds = Set<(Bool, Int)>()
+  for _ in 0..80 {
+    // The range is near where two words stop being enough, or where one does.
+    denominator_bits = 4 + rng.below(bits / 2 - 4)
+    range_bits = (bits - denominator_bits) / (1 + rng.below(2))
+    denominator = 2 + 2 * rng.below(2 << denominator_bits)
+    high = number(8 + rng.below(8)).shl(range_bits - 3)
+    word = IntegerType { bits, is_signed: rng.below(2) == 0 }
+    problem = Problem {
+      scaling: Scaling {
+        numerator: number(rng.below(3 * denominator)),
+        denominator: number(denominator),
+        rounding: Rounding.all[rng.below(Rounding.all.size)],
+      },
+      range: Range { low: if word.is_signed { high.neg() } else { number(0) }, high },
+    }
+
+    ranks = rival_ranks(problem, word)
+    for limit in 1..=3 {
+      best = ranks.filter(rival => rival.product_words <= limit).min() else continue
+      expect found_rank(problem, word, limit) is some(found) and found <= best
+      kinds.add((best.has_tie_step, best.product_words))
+    }
+  }
+
+  expect kinds.has_all(Set.of([(false, 1), (false, 2), (false, 3), (true, 1), (true, 2)]))
 }
 
 fn recipe_for(problem: Problem, word: Word) -> Recipe {
