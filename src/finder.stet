@@ -34,6 +34,15 @@ spec fn is_last_fit(scaling: Scaling, word: Word, too_far: Int, x: Int) -> Bool 
     and not word.holds(scaling.rounded(next))
 }
 
+// Whether Go was asked for this kind of recipe, and had none. That it misses none is only tested.
+spec fn was_ruled_out(word: Word, product_words: Int, allows_tie_step: Bool) -> Bool {
+  any Search.derive(request) returned none {
+    request.word == word
+      and request.product_words == product_words
+      and request.allows_tie_step == allows_tie_step
+  }
+}
+
 // Prefers no tie step, and then the narrowest product. A tie step is the last resort for any rule,
 // since it can make do with a smaller shift even if no answer is a tie.
 pub fn find(problem: Problem, word: Word, max_product_words: ProductWords) -> Finding {
@@ -46,6 +55,25 @@ pub fn find(problem: Problem, word: Word, max_product_words: ProductWords) -> Fi
 
   claim if result is :answer_overflows(sample, last_fit) {
     shows_overflow(problem, word, sample, last_fit)
+  }
+
+  // There's a tie step only if every allowed width was searched in vain for a recipe without one.
+  claim if result is :found(accepted) and not accepted.recipe.tie.is_zero() {
+    every width in 1..=max_product_words { was_ruled_out(word, width, false) }
+  }
+
+  // Each narrower product was searched in vain too, with a tie step if this recipe has one.
+  claim if result is :found(accepted) {
+    every width in 1..accepted.recipe.product_words {
+      was_ruled_out(word, width, not accepted.recipe.tie.is_zero())
+    }
+  }
+
+  // Preferring no tie step never costs the user a recipe.
+  claim if result is :nothing {
+    every width in 1..=max_product_words {
+      was_ruled_out(word, width, false) and was_ruled_out(word, width, true)
+    }
   }
 
   scaling = problem.scaling
