@@ -197,6 +197,14 @@ test "no kind of two-word recipe is missed" {
   expect_preferred_recipes(problem, word)
 }
 
+test "a three-word product may be shifted by two whole words" {
+  set_time_limit(120s)
+  problem = problem_of(185, 202, :floor, 0, 127)
+  word = IntegerType { bits: 7 }
+  expect found_rank(problem, word, 3)?.shift == 14
+  expect_preferred_recipes(problem, word)
+}
+
 // Long words have too many recipes to try. So this takes what's found for a one-word product of
 // each length, and keeps the ways of writing it for this word that check would accept.
 fn rival_ranks(problem: Problem, word: Word) -> List<Rank> {
