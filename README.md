@@ -55,8 +55,13 @@ It handles any fraction, negative inputs and seven rounding rules, which `--help
     tmp/main find 10^9/2893437001 --from -2^63 --to 2^63-1 --round toward-zero --word 64
     tmp/main find 255/1000 --to 1000 --round half-even --word 32 --product-words 1
 
-The product takes one word if it can, then two (a widening multiplication), then three (a pair of
-them). `--product-words` limits that.
+The product may take one word, two (a widening multiplication) or three (a pair of them), and
+`--product-words` limits that. Within the limit, `find` prefers no tie step (the line that rounds y
+down to even), then a narrower product, then no whole part, then fewer addends, then a smaller shift.
+So the first of these gives a plain `x * 0x1d6667 >> 21` in two words, and the second a tie step:
+
+    tmp/main find 441/480 --to 8300 --round floor --word 32
+    tmp/main find 441/480 --to 8300 --round floor --word 32 --product-words 1
 
 ## Checking your own
 
@@ -97,8 +102,8 @@ on error and size at the corners for the constants (src/search). Neither is trus
 and src/verdict.stet check what they say on every run.
 
 A run takes about a second at most for words and fractions of up to 2,048 bits, or for a short
-fraction in any word. A 16,384-bit fraction takes about 20 seconds, and a 65,536-bit one can take
-over five minutes.
+fraction in any word, though the longest words can take a few seconds. A 16,384-bit fraction takes
+about 20 seconds, and a 65,536-bit one can take over five minutes.
 
 ## What's proved
 
@@ -124,6 +129,10 @@ For both commands, and every fraction, range, rounding rule and word, whatever t
   every corner of every section, zero and the neighbors of all those, as far as the range has them.
 - **An answer that's said to overflow** is the answer at an end of your range, and does overflow.
   The answer fits at the x that answers are said to fit as far as, and doesn't at the next one out.
+- **The order of `find`'s searches.** It gives a tie step only if Go found no recipe without one at
+  any allowed width, and a wider product only if Go found no narrower one of the same kind. It says
+  that no recipe was found only if Go found none at any allowed width, with a tie step or without.
+  That Go is given the right inputs and answers, and finds what's there, is only tested.
 
 ## Where the proofs stop
 
@@ -144,6 +153,9 @@ or never ends, and would allow every recipe to be left undecided.
 - **That there's a result:** that a verdict is always reached, that a widest range is shown, and
   that `find` succeeds whenever the answers fit the word and it may use three words. Small cases are
   compared with a model that tries every input, and test/speed.sh times long words.
-- **That `find` gives the simplest recipe,** and misses no one-word recipe. For 5-bit words, it's
-  compared with a search of all the constants. Nothing tests that it misses no two-word recipe.
+- **That `find` misses no recipe that it should prefer,** and so takes a tie step or a third word
+  only when it has to. For words of up to 7 bits, it's compared at each `--product-words` with a
+  search of every width, shift, whole part and multiplier, and each kind of two-word recipe has a
+  case. In 16-, 32- and 64-bit words, it's only compared with its own recipes for other words. It's
+  known to miss one kind of one-word recipe with a tie step, which NOTES.md describes.
 - **Which reason is given** for constants that don't fit the machine.
