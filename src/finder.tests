@@ -208,10 +208,13 @@ test "a three-word product may be shifted by two whole words" {
 // Long words have too many recipes to try. So this takes what's found for a one-word product of
 // each length, and keeps the ways of writing it for this word that check would accept.
 fn rival_ranks(problem: Problem, word: Word) -> List<Rank> {
-  var sources = List<Recipe>()
-  for bits in word.bits..=2 * word.bits {
-    :found(accepted) = find(problem, IntegerType { ..word, bits }, 1) else continue
-    sources.push_unique(Recipe { ..accepted.recipe, word })
+  var sources = List<Recipe>(), bits = 2 * word.bits
+  while bits >= word.bits {
+    :found(accepted) = find(problem, IntegerType { ..word, bits }, 1) else break
+    sources.push(Recipe { ..accepted.recipe, word })
+
+    // The same recipe would be found for every length that holds its product.
+    bits = accepted.largest(:product).magnitude.bit_length() - 1
   }
 
   var ranks = List<Rank>()
