@@ -103,7 +103,8 @@ and src/verdict.stet check what they say on every run.
 
 A run takes about a second at most for words and fractions of up to 2,048 bits, or for a short
 fraction in any word, though the longest words can take a few seconds. A 16,384-bit fraction takes
-about 20 seconds, and a 65,536-bit one can take over five minutes.
+about 20 seconds, or up to 100 with both signs and ties to even, and a 65,536-bit one can take over
+five minutes.
 
 ## What's proved
 
