@@ -1,16 +1,15 @@
 # Notes
 
 ## Open questions
-- Should `find` also try a whole part that's above the fraction? It has never found a recipe for
-  `999/1000 --from -128 --to 1 --round floor --word 8 --product-words 1`, though `check` accepts
-  `--whole 1 --multiplier 0 --shift 1 --negative-addend 1 --tie 1`. The only such cases known are
-  like that one: a fraction just below one, rounded down, from the word's lowest value to 1, in one
-  word. They're left as they are, since the owner asked that reports with no tie step not change.
+- With `--signed-product`, should y's size bounds also cover the tie step? They're for y before that
+  step, as they are without the option and as "y" is in a counterexample. So where the tie step
+  lowers the answer for the lowest input, that answer is one below the least y that's shown.
 
 ## Rules that must always hold
 1. An accepted recipe gives the exactly rounded answer for every input in my range.
-2. No value in an accepted recipe overflows, for any input in my range.
-3. Every counterexample really fails, and the one that rejects my constants is in my range.
+2. No value in an accepted recipe overflows, even part-way through a line, for any input in my range.
+3. Every counterexample really fails in the lines that I'm shown, and the one that rejects my
+   constants is in my range.
 4. A recipe that is neither proved nor disproved is never accepted, whatever the Go code says.
 5. The recipe, inequalities and test cases that I'm shown are the ones that were proved.
 6. `find` gives me a tie step only if no exact recipe without one fits within my `--product-words`.
@@ -20,15 +19,28 @@
 ## Other rules
 - A product may take one, two or three words, and `check` assumes one unless it's told otherwise.
 - Inputs may be negative. A negative fraction is refused.
-- `check` judges the recipe that it prints, which works on the magnitude of x in unsigned types.
+- `check` judges the recipe that it prints. That works on the magnitude of x in unsigned types, or
+  with `--signed-product` on x itself in signed ones, apart from `rest` and its line.
+- `--sign-step` without `--signed-product` is a mistake in the command line.
 - A range includes both ends. The input and the answer have the same type, which is signed if
-  `--from` is negative or `--signed` is given. All the values between them are unsigned.
+  `--from` is negative, or `--signed` or `--signed-product` is given.
 - An overflow is a failure even if wrapping around would happen to give the right answer.
-- Constants that don't fit the machine are rejected with the reason, and no counterexample.
+- Each multiplication and sum, from left to right, has to fit the width of its line's widest variable.
+- A counterexample names the first of these that overflows: the product, part of the product
+  (x * multiplier), y before the tie step, part of y, and the result. Only in a one-bit word can a
+  signed product's tie step overflow, and that's named as the result. A rejection has the hint about
+  `--product-words` for all but y and the result.
+- Constants that don't fit the machine are rejected with the reason, and no counterexample. With
+  `--signed-product`, the last such test is that the multiplier, whole part and addends fit the
+  product's signed type.
+- With `--signed-product`, the size bounds are the least and greatest values anywhere in the range.
 - Among the recipes that `--product-words` allows, `find` prefers no tie step, then a narrower
-  product, then no whole part, then fewer addends, then a smaller shift. So it takes three words
-  only if no recipe that it should prefer fits in two. That holds for every rounding rule, and any
-  of them may get a tie step.
+  product, no whole part, fewer addends, no sign step, a smaller shift, and last the least
+  multiplier, tie and addends. So it takes three words only if no recipe that it should prefer fits
+  in two. That holds for every rounding rule, and any of them may get a tie step.
+- Addends that differ by sign count as two, even if one of them is 0.
+- `find` tries only no whole part and the fraction's own. It finds a recipe whenever the answers fit
+  the word and three words are allowed.
 - The widest exact range is the unbroken one around the requested input nearest zero. It isn't
   shown if the recipe fails there. The failures "just past" it may be outside the requested range.
 - A fraction needs its slash, since a bare 10 could mean either a factor or a divisor.
