@@ -29,6 +29,15 @@ pub fn plain_recipe(bits: Int, product_words: Int, multiplier: Int, shift: Int) 
   }
 }
 
+// The same on signed inputs, which are multiplied as they are.
+pub fn signed_recipe(bits: Int, product_words: Int, multiplier: Int, shift: Int) -> Recipe {
+  Recipe {
+    ..plain_recipe(bits, product_words, multiplier, shift),
+    word: IntegerType { bits, is_signed: true },
+    is_signed_product: true,
+  }
+}
+
 pub fn problem_of(
   numerator: Int,
   denominator: Int,

@@ -5,6 +5,13 @@
 //     output  = scaled with the sign of x
 //
 // If the bits that were shifted out are less than `tie`, scaled is first rounded down to even.
+//
+// A recipe with a signed product multiplies x itself, in signed types, and has no sign to restore:
+//
+//     product = x * multiplier + (negative_addend if x < 0 else addend)
+//     scaled  = x * whole + (product >> shift) + (1 if x < 0 else 0)
+//
+// That last term is the sign step, which is optional.
 import big { Integer, power }
 import ./scaling { Natural }
 import ./words { IntegerType, Word, two_to }
@@ -21,21 +28,36 @@ pub data Recipe {
   negative_addend: Natural,
   whole: Natural,
   tie: Natural,
-}
+  is_signed_product: Bool = false,
+  has_sign_step: Bool = false,
+} where word.is_signed or not is_signed_product, is_signed_product or not has_sign_step
 
-pub table Value | description: Str {
-  input         | "the input"
-  product       | "the product"
-  scaled        | "y"
-  output        | "the result"
+// A counterexample names the first of these that overflows. A wider product gives some more room.
+pub table Value | description: Str      | widens_with_product: Bool {
+  input         | "the input"           | false
+  product       | "the product"         | true
+  multiple      | "part of the product" | true
+  scaled        | "y"                   | false
+  whole_term    | "part of y"           | true
+  unstepped     | "part of y"           | true
+  output        | "the result"          | false
 }
 
 pub fn Recipe.type_of(self, value: Value) -> IntegerType {
+  is_signed = @is_signed_product
   match value {
     :input | :output => @word
-    :product => IntegerType { bits: @product_words * @word.bits }
-    :scaled => IntegerType { bits: @word.bits }
+    :product | :multiple => IntegerType { bits: @product_words * @word.bits, is_signed }
+    :scaled => IntegerType { bits: @word.bits, is_signed }
+
+    // y's line is as wide as the variable that it shifts, which has two words at most.
+    :whole_term | :unstepped => IntegerType { bits: min(@product_words, 2) * @word.bits, is_signed }
   }
+}
+
+// What's multiplied.
+pub spec fn Recipe.operand_at(self, x: Int) -> Int {
+  if x < 0 and not @is_signed_product { -x } else { x }
 }
 
 pub spec fn Recipe.addend_at(self, x: Int) -> Int {
@@ -43,27 +65,42 @@ pub spec fn Recipe.addend_at(self, x: Int) -> Int {
 }
 
 pub spec fn Recipe.product_at(self, x: Int) -> Int {
-  claim result >= 0
+  claim @is_signed_product or result >= 0
 
-  max(x, -x) * @multiplier.value() + @addend_at(x)
+  @operand_at(x) * @multiplier.value() + @addend_at(x)
+}
+
+// y before the sign step.
+pub spec fn Recipe.unstepped_at(self, x: Int) -> Int {
+  claim @is_signed_product or result >= 0
+
+  @operand_at(x) * @whole.value() + @product_at(x).floor_div(power(2, @shift))
 }
 
 pub spec fn Recipe.scaled_at(self, x: Int) -> Int {
-  claim result >= 0
-
-  max(x, -x) * @whole.value() + @product_at(x) / power(2, @shift)
+  @unstepped_at(x) + if @has_sign_step and x < 0 { 1 } else { 0 }
 }
 
-pub spec fn Recipe.magnitude_at(self, x: Int) -> Int {
+// y after the tie step.
+pub spec fn Recipe.evened_at(self, x: Int) -> Int {
   scaled = @scaled_at(x)
-  if @product_at(x) % power(2, @shift) < @tie.value() { scaled - scaled % 2 } else { scaled }
+  is_tie = @product_at(x).floor_mod(power(2, @shift)) < @tie.value()
+  if is_tie { scaled - scaled.floor_mod(2) } else { scaled }
+}
+
+// How far the output is from zero on the input's side. A signed product may make that negative.
+pub spec fn Recipe.magnitude_at(self, x: Int) -> Int {
+  if x < 0 and @is_signed_product { -@evened_at(x) } else { @evened_at(x) }
 }
 
 pub spec fn Recipe.value_at(self, value: Value, x: Int) -> Int {
   match value {
     :input => x
     :product => @product_at(x)
+    :multiple => @operand_at(x) * @multiplier.value()
     :scaled => @scaled_at(x)
+    :whole_term => @operand_at(x) * @whole.value()
+    :unstepped => @unstepped_at(x)
     :output => if x < 0 { -@magnitude_at(x) } else { @magnitude_at(x) }
   }
 }
@@ -72,9 +109,14 @@ pub spec fn Recipe.fits(self, value: Value, x: Int) -> Bool {
   @type_of(value).holds(@value_at(value, x))
 }
 
-// No term of a sum is negative, so the terms fit if the sums do.
 pub spec fn Recipe.all_fit(self, x: Int) -> Bool {
-  @fits(:input, x) and @fits(:product, x) and @fits(:scaled, x) and @fits(:output, x)
+  @fits(:input, x) and @product_fits(x) and @scaled_fits(x) and @fits(:output, x)
+}
+
+pub spec fn Recipe.product_fits(self, x: Int) -> Bool { @fits(:product, x) and @fits(:multiple, x) }
+
+pub spec fn Recipe.scaled_fits(self, x: Int) -> Bool {
+  @fits(:scaled, x) and @fits(:whole_term, x) and @fits(:unstepped, x)
 }
 
 // Works out one of the values exactly, whether or not it fits its type.
@@ -84,30 +126,46 @@ pub fn Recipe.compute(self, value: Value, x: Integer) -> Integer {
   match value {
     :input => x
     :product => @product(x)
+    :multiple => @operand(x).mul(@multiplier)
     :scaled => @scaled(x)
-    :output => if is_negative(x) { @magnitude(x).neg() } else { @magnitude(x) }
+    :whole_term => @operand(x).mul(@whole)
+    :unstepped => @unstepped(x)
+    :output => if is_negative(x) and not @is_signed_product { @evened(x).neg() } else { @evened(x) }
   }
 }
 
 fn is_negative(x: Integer) -> Bool { x.compare(Integer.from_int(0)) < 0 }
 
+fn Recipe.operand(self, x: Integer) -> Integer {
+  claim result.value() == @operand_at(x.value())
+
+  if @is_signed_product { x } else { x.abs() }
+}
+
 fn Recipe.product(self, x: Integer) -> Integer {
   claim result.value() == @product_at(x.value())
 
-  x.abs().mul(@multiplier).add(if is_negative(x) { @negative_addend } else { @addend })
+  @operand(x).mul(@multiplier).add(if is_negative(x) { @negative_addend } else { @addend })
+}
+
+fn Recipe.unstepped(self, x: Integer) -> Integer {
+  claim result.value() == @unstepped_at(x.value())
+
+  @operand(x).mul(@whole).add(@product(x).shr(@shift))
 }
 
 fn Recipe.scaled(self, x: Integer) -> Integer {
   claim result.value() == @scaled_at(x.value())
 
-  x.abs().mul(@whole).add(@product(x).magnitude.shr(@shift).to_integer())
+  @unstepped(x).add_int(if @has_sign_step and is_negative(x) { 1 } else { 0 })
 }
 
-fn Recipe.magnitude(self, x: Integer) -> Integer {
-  claim result.value() == @magnitude_at(x.value())
+fn Recipe.evened(self, x: Integer) -> Integer {
+  claim result.value() == @evened_at(x.value())
 
   scaled = @scaled(x)
-  is_tie = @product(x).magnitude.low_bits(@shift).compare(@tie.magnitude) < 0
+  product = @product(x)
+  is_tie = product.sub(product.shr(@shift).shl(@shift)).compare(@tie) < 0
   if is_tie and scaled.magnitude.is_odd() { scaled.sub_int(1) } else { scaled }
 }
 
@@ -130,6 +188,7 @@ pub table Misfit | message: Str {
   addend         | "an addend has to fit in the product"
   whole          | "the whole part has to fit in a word"
   tie            | "the tie threshold has to fit in the bits that are shifted out, which may be two words at most"
+  signed_type    | "each constant has to fit in the product's signed type"
 }
 
 pub spec fn Recipe.fits_machine(self) -> Bool {
@@ -141,19 +200,27 @@ pub spec fn Recipe.fits_machine(self) -> Bool {
     and @whole.value() < power(2, bits)
     and @tie.value() < power(2, @shift)
     and (@tie.value() == 0 or @shift <= 2 * bits)
+    and (not @is_signed_product or @largest_constant() < power(2, @product_words * bits - 1))
+}
+
+spec fn Recipe.largest_constant(self) -> Int {
+  max(max(@multiplier.value(), @whole.value()), max(@addend.value(), @negative_addend.value()))
 }
 
 pub fn Recipe.misfit(self) -> Misfit? {
   claim (result is none) == @fits_machine()
 
-  product = @type_of(:product)
+  product = IntegerType { bits: @product_words * @word.bits }
   multiplier = IntegerType { bits: max(1, @product_words - 1) * @word.bits }
   if @shift >= product.bits { return :long_shift }
   if @product_words == 3 and @shift < @word.bits { return :short_shift }
   if not multiplier.has(@multiplier) { return :multiplier }
   if not product.has(@addend) or not product.has(@negative_addend) { return :addend }
-  if not @type_of(:scaled).has(@whole) { return :whole }
+  if not IntegerType { bits: @word.bits }.has(@whole) { return :whole }
   if @tie.compare(two_to(@shift)) >= 0 { return :tie }
   if not @tie.is_zero() and @shift > 2 * @word.bits { return :tie }
+
+  constants = [@multiplier, @whole, @addend, @negative_addend]
+  if not constants.all(constant => @type_of(:product).has(constant)) { return :signed_type }
   none
 }

@@ -1,4 +1,4 @@
-import ./helpers { number, plain_recipe }
+import ./helpers { number, plain_recipe, signed_recipe }
 
 fn outputs(recipe: Recipe, inputs: [Int]) -> Text {
   inputs.map(x => "{recipe.compute(:output, number(x))}").join(" ")
@@ -48,4 +48,71 @@ test "constants have to fit the machine" {
   expect Recipe { ..recipe, whole: number(256) }.misfit() == :whole
   expect Recipe { ..recipe, tie: number(16) }.misfit() == :tie
   expect Recipe { ..plain_recipe(8, 3, 1, 17), tie: number(1) }.misfit() == :tie
+}
+
+test "a signed product is shifted toward minus infinity, and the sign step adds one below zero" {
+  quarter = signed_recipe(8, 1, 1, 2)
+  expect outputs(quarter, [-5, -4, -1, 0, 3, 4]) == "-2 -1 -1 0 0 1"
+  expect outputs(Recipe { ..quarter, has_sign_step: true }, [-5, -4, -1, 0, 4]) == "-1 0 0 0 1"
+}
+
+test "a negative tie is rounded down to even, after the sign step" {
+  half = Recipe { ..signed_recipe(8, 1, 1, 1), negative_addend: number(1), tie: number(1) }
+  expect outputs(half, [-5, -4, -3, -2, -1]) == "-2 -2 -2 -1 0"
+  expect outputs(Recipe { ..half, has_sign_step: true }, [-5, -4, -3, -2, -1]) == "-2 -1 0 0 0"
+}
+
+test "part of a signed product overflows even where the total would fit" {
+  recipe = Recipe { ..signed_recipe(8, 1, 4, 2), addend: number(4), negative_addend: number(4) }
+  expect recipe.first_overflow(number(each(-32, 30))) is none
+  expect recipe.first_overflow(number(-33)) == :multiple
+  expect recipe.first_overflow(number(each(-34, 31))) == :product
+}
+
+test "part of y has to fit the width of its line" {
+  double = Recipe { ..signed_recipe(8, 1, 0, 0), whole: number(2), negative_addend: number(2) }
+  expect double.first_overflow(number(-64)) is none
+  expect double.first_overflow(number(-65)) == :whole_term
+  expect double.first_overflow(number(each(-66, 64))) == :scaled
+  expect Recipe { ..double, product_words: 2 }.first_overflow(number(-65)) is none
+
+  triple = Recipe { ..signed_recipe(8, 1, 1, 0), whole: number(2), has_sign_step: true }
+  expect triple.first_overflow(number(-43)) == :unstepped
+  expect Recipe { ..triple, product_words: 2 }.first_overflow(number(-43)) is none
+}
+
+test "in a one-bit word, the tie step can overflow" {
+  expect Recipe { ..signed_recipe(1, 2, 1, 1), tie: number(1), whole: number(1) }.first_overflow(
+    number(-1)
+  ) == :scaled
+  expect Recipe { ..signed_recipe(1, 2, 0, 1), tie: number(1), whole: number(1) }.first_overflow(
+    number(-1)
+  ) == :output
+}
+
+test "after the other limits, constants have to fit a signed product's type" {
+  most = number(127)
+  recipe = Recipe {
+    ..signed_recipe(8, 1, 127, 4),
+    addend: most,
+    negative_addend: most,
+    whole: most,
+  }
+
+  expect recipe.misfit() is none
+
+  over = number(128)
+  too_large = each(
+    Recipe { ..recipe, multiplier: over },
+    Recipe { ..recipe, addend: over },
+    Recipe { ..recipe, negative_addend: over },
+    Recipe { ..recipe, whole: over },
+  )
+  expect too_large.misfit() == :signed_type
+  expect Recipe { ..too_large, product_words: 2 }.misfit() is none
+  expect Recipe { ..too_large, tie: number(16) }.misfit() == :tie
+  expect Recipe { ..recipe, addend: number(256) }.misfit() == :addend
+  expect Recipe { ..recipe, whole: number(256) }.misfit() == :whole
+  expect Recipe { ..signed_recipe(8, 3, 65535, 8), addend: number(1 << 23) }.misfit()
+    == :signed_type
 }
