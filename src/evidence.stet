@@ -9,6 +9,7 @@ import ./search/search { Sample }
 import ./staircase { Line }
 import ./survey { Problem, Section }
 import ./verdict { Accepted }
+import ./words { IntegerType }
 
 pub fn error_bounds(accepted: Accepted) -> List<Text> {
   var lines: List<Text> = ["A bound that holds at a staircase's corners holds all along it."]
@@ -60,7 +61,10 @@ pub fn size_bounds(accepted: Accepted) -> List<Text> {
 }
 
 fn size_bound(accepted: Accepted, name: Str, value: Value) -> Text {
-  "{name} <= {accepted.largest(value)} < 2^{accepted.recipe.type_of(value).bits}"
+  Range { low, high } = accepted.extremes(value)
+  IntegerType { bits, is_signed } = accepted.recipe.type_of(value)
+  if not is_signed { return "{name} <= {high} < 2^{bits}" }
+  "-2^{bits - 1} <= {low} <= {name} <= {high} < 2^{bits - 1}"
 }
 
 spec fn has_case(samples: [Sample], x: Int) -> Bool {

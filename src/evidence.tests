@@ -1,5 +1,6 @@
 import ./finder
-import ./helpers { plain_recipe, problem_of }
+import ./helpers { number, plain_recipe, problem_of, signed_recipe }
+import ./recipe { Recipe }
 import ./words { IntegerType }
 
 fn tenths() -> Accepted {
@@ -44,6 +45,19 @@ test "there's a section for each sign and each half, with its own span" {
 }
 
 expect size_bounds(tenths()) == ["t <= 210740 < 2^32", "y <= 102 < 2^32"]
+
+test "a signed product's extremes may be beside zero, and not at the ends" {
+  recipe = Recipe { ..signed_recipe(8, 1, 1, 4), addend: number(2), negative_addend: number(15) }
+  expect verdict.judge(problem_of(1, 16, :toward_zero, -5, 5), recipe) is :accepted(accepted)
+    and size_bounds(accepted) == ["-2^7 <= 2 <= t <= 14 < 2^7", "-2^7 <= 0 <= y <= 0 < 2^7"]
+}
+
+test "y's bounds are for its value before the tie step" {
+  one = number(1)
+  recipe = Recipe { ..signed_recipe(8, 1, 1, 1), addend: one, negative_addend: one, tie: one }
+  expect verdict.judge(problem_of(1, 2, :half_even, -7, 5), recipe) is :accepted(accepted)
+    and size_bounds(accepted)[1] == "-2^7 <= -3 <= y <= 3 < 2^7"
+}
 
 test "the test cases surround each corner and end" {
   expect test_cases(tenths()).map(sample => "{sample.input}:{sample.answer}").join(" ")

@@ -214,7 +214,7 @@ fn rival_ranks(problem: Problem, word: Word) -> List<Rank> {
     sources.push(Recipe { ..accepted.recipe, word })
 
     // The same recipe would be found for every length that holds its product.
-    bits = accepted.largest(:product).magnitude.bit_length() - 1
+    bits = accepted.extremes(:product).high.magnitude.bit_length() - 1
   }
 
   var ranks = List<Rank>()

@@ -15,9 +15,7 @@ pub spec fn Formula.at(self, n: Int) -> Int {
 }
 
 pub spec fn Formula.is_regular(self) -> Bool {
-  @line.slope.value() >= 0
-    and @line.offset.value() >= 0
-    and 0 <= @tie.value() < @line.divisor.value()
+  @line.slope.value() >= 0 and 0 <= @tie.value() < @line.divisor.value()
 }
 
 // With ties, a formula's answer y isn't a line. But its halves, y / 2 and (y + 1) / 2, each are.
@@ -84,7 +82,7 @@ fn rounding_offset(scaling: Scaling, is_negative: Bool) -> Integer {
 }
 
 pub fn Formula.of_scaling(scaling: Scaling, is_negative: Bool) -> Formula {
-  claim result.is_regular()
+  claim result.is_regular() and result.line.offset.value() >= 0
 
   offset = rounding_offset(scaling, is_negative)
   Formula {
@@ -110,11 +108,21 @@ pub fn Formula.of_recipe(recipe: Recipe, is_negative: Bool) -> Formula {
   Formula {
     line: Line {
       slope: recipe.whole.shl(recipe.shift).add(recipe.multiplier),
-      offset: if is_negative { recipe.negative_addend } else { recipe.addend },
+      offset: if is_negative { negative_offset(recipe) } else { recipe.addend },
       divisor: two_to(recipe.shift),
     },
     tie: recipe.tie,
   }
+}
+
+// Rounding a negative y down rounds its magnitude up, which takes 2^shift - 1. Rounding it down to
+// even rounds the magnitude up to even, which is to add one at a tie and then round down to even.
+fn negative_offset(recipe: Recipe) -> Integer {
+  if not recipe.is_signed_product { return recipe.negative_addend }
+
+  unit = two_to(recipe.shift)
+  offset = unit.sub_int(1).add(recipe.tie).sub(recipe.negative_addend)
+  if recipe.has_sign_step { offset.sub(unit) } else { offset }
 }
 
 pub proof fn formula_gives_output(recipe: Recipe, x: Int) {

@@ -34,6 +34,8 @@ pub fn is_in_word(n: Int, bits: Int, is_signed: Bool) -> Bool {
 
 // The recipe's output, or none if anything overflows.
 pub fn run(recipe: Recipe, x: Int) -> Int? {
+  if recipe.is_signed_product { return run_signed(recipe, x) }
+
   bits = recipe.word.bits
   addend = small(if x < 0 { recipe.negative_addend } else { recipe.addend })
   t = x.abs() * small(recipe.multiplier) + addend
@@ -42,6 +44,26 @@ pub fn run(recipe: Recipe, x: Int) -> Int? {
   if (t & ((1 << recipe.shift) - 1)) < small(recipe.tie) { y -= y & 1 }
   if x < 0 { y = -y }
   if [x, y].all(n => is_in_word(n, bits, recipe.word.is_signed)) { y } else { none }
+}
+
+fn run_signed(recipe: Recipe, x: Int) -> Int? {
+  bits = recipe.word.bits
+  multiple = x * small(recipe.multiplier)
+  t = multiple + small(if x < 0 { recipe.negative_addend } else { recipe.addend })
+  if not [multiple, t].all(n => is_in_word(n, bits * recipe.product_words, true)) { return none }
+
+  // y is worked out at the width of t, or of `high` for a three-word product.
+  line_bits = if recipe.product_words == 1 { bits } else { 2 * bits }
+  sign_step = if recipe.has_sign_step and x < 0 { 1 } else { 0 }
+  var y = 0
+  for term in [x * small(recipe.whole), t >> recipe.shift, sign_step] {
+    y += term
+    if not is_in_word(y, line_bits, true) { return none }
+  }
+
+  if not is_in_word(y, bits, true) { return none }
+  if (t & ((1 << recipe.shift) - 1)) < small(recipe.tie) { y -= y & 1 }
+  if [x, y].all(n => is_in_word(n, bits, true)) { y } else { none }
 }
 
 pub fn failures(problem: Problem, recipe: Recipe) -> List<Int> {

@@ -25,6 +25,11 @@ pub fn Range.nearest(self, x: Integer) -> Integer {
   if x.compare(@low) < 0 { @low } else if x.compare(@high) > 0 { @high } else { x }
 }
 
+// The ends of the range's negative part, and of the rest. Some may be the same.
+pub fn Range.ends_by_sign(self) -> List<Integer> {
+  [@low, @nearest(Integer.from_int(-1)), @nearest(Integer.from_int(0)), @high]
+}
+
 pub spec fn is_among(x: Int, numbers: [Integer]) -> Bool {
   any number in numbers { number.value() == x }
 }

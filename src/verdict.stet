@@ -33,25 +33,27 @@ pub type Accepted {
     bounds.cover(@error_bounds, x)
   }
 
-// The product and y grow with the input's magnitude, so each is largest at an end of the range.
-pub fn Accepted.largest(self, value: Value) -> Integer {
+// The least and greatest that a value gets. It moves one way on each side of zero, but it may jump
+// between -1 and 0.
+pub fn Accepted.extremes(self, value: Value) -> Range {
   require value is :product | :scaled
 
   spec low = @problem.range.low.value()
   spec high = @problem.range.high.value()
-  claim every x in low..=high { @recipe.value_at(value, x) <= result.value() }
-  claim result.value() == max(@recipe.value_at(value, low), @recipe.value_at(value, high))
-  claim if low <= high { @recipe.type_of(value).holds(result.value()) }
+  claim every x in low..=high { result.covers(@recipe.value_at(value, x)) }
+  claim if low <= high { @reaches(value, result.low) and @reaches(value, result.high) }
 
-  at_low = @recipe.compute(value, @problem.range.low)
-  at_high = @recipe.compute(value, @problem.range.high)
-  prove every x in low..=high {
-    @recipe.value_at(value, x) <= max(at_low.value(), at_high.value())
-  } by {
-    values_grow(@recipe, x, if x < 0 { low } else { high })
-  }
+  values = @problem.range.ends_by_sign().map(x => @recipe.compute(value, x))
+  in_order = ranges.ascending(values)
+  Range { low: in_order[0], high: in_order[in_order.size - 1] }
+}
 
-  if at_low.compare(at_high) > 0 { at_low } else { at_high }
+// Whether some input in the range gives the value this size, which fits its type.
+pub spec fn Accepted.reaches(self, value: Value, size: Integer) -> Bool {
+  @recipe.type_of(value).holds(size.value())
+    and any x in @problem.range.low.value()..=@problem.range.high.value() {
+      @recipe.value_at(value, x) == size.value()
+    }
 }
 
 // `overflow` is the first value that doesn't fit. If they all fit, the answer is wrong.
@@ -129,8 +131,7 @@ fn Accepted.checked(problem: Problem, recipe: Recipe, sections: [Section]) -> Ac
 
   needed = survey.tracks(problem.range, bounds.has_ties(problem, recipe))
   is_proof = needed.all(track => error_bounds.any(bound => bound.section.track == track))
-    and recipe.first_overflow(problem.range.low) is none
-    and recipe.first_overflow(problem.range.high) is none
+    and problem.range.ends_by_sign().all(x => recipe.first_overflow(x) is none)
   if not is_proof { return none }
 
   prove every x in problem.range.low.value()..=problem.range.high.value() {

@@ -1,6 +1,6 @@
 import random
 import ./corners/corners { Corners }
-import ./helpers { between, line_of, number, plain_recipe, problem_of }
+import ./helpers { between, line_of, number, plain_recipe, problem_of, signed_recipe }
 import ./model
 import ./scaling { Rounding }
 import ./staircase { Staircase }
@@ -59,6 +59,49 @@ test "the verdict is the one that trying every input gives" {
   }
 
   expect accepted > 200 and refuted > 200
+}
+
+test "so is the verdict on a signed product, in words that are small enough to overflow" {
+  rounding = each(Rounding.all)
+  var rng = random.new(6), accepted = 0, overflows = Set<Value>()
+  for _ in 0..4000 {
+    denominator = 1 + rng.below(6)
+    numerator = rng.below(3 * denominator)
+    word = IntegerType { bits: 1 + rng.below(7), is_signed: true }
+    recipe = Recipe {
+      ..near_miss(edit rng, numerator, denominator),
+      word,
+      product_words: 1 + rng.below(3),
+      is_signed_product: true,
+      has_sign_step: rng.below(2) == 0,
+    }
+
+    if recipe.misfit() is not none { continue }
+    low = -rng.below(1 + (1 << (word.bits - 1)))
+    high = low + rng.below(min(1 << rng.below(7), (1 << (word.bits - 1)) - low))
+    problem = problem_of(numerator, denominator, rounding, low, high)
+    failures = model.failures(problem, recipe)
+    verdict = judge(problem, recipe)
+    if failures.is_empty() {
+      expect verdict is :accepted(_)
+      accepted += 1
+    } else {
+      expect verdict is :refuted(found) and failures.has(model.small(found.input))
+      if verdict is :refuted(refuted) and refuted.overflow is some(value) { overflows.add(value) }
+    }
+  }
+
+  expect accepted > 200 and overflows.has_all(Set.of([Value.product, :multiple, :scaled]))
+}
+
+test "a signed product isn't accepted if only part of a line overflows" {
+  // -43 * 3 is one too low for the word, until the sign step.
+  recipe = Recipe { ..signed_recipe(8, 1, 1, 0), whole: number(2), has_sign_step: true }
+  problem = problem_of(299, 100, :ceiling, -43, -1)
+  expect judge(problem, Recipe { ..recipe, product_words: 2 }) is :accepted(_)
+  expect judge(problem, recipe) is :refuted(found)
+    and found.input == number(-43)
+    and found.overflow == :unstepped
 }
 
 test "corners that hide a failure don't get a recipe accepted" {
