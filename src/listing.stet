@@ -15,7 +15,7 @@ pub fn steps(recipe: Recipe) -> List<Text> {
 
 fn statement(step: Step) -> Text {
   match step {
-    :assign(name, bits, terms) => "{name.name}: u{bits} = {sum(terms)}"
+    :assign(name, target, terms) => "{name.name}: {target} = {sum(terms)}"
     :round_to_even(tie) => "if rest < {literal(tie)}: y -= y & 1"
   }
 }
@@ -32,7 +32,8 @@ fn sum(terms: [Term]) -> Text {
 fn operand(term: Term) -> Text {
   match term {
     :constant(_) | :magnitude | :variable(_) | :times(_, _) => expression(term)
-    :by_sign(_, _) | :shifted(_, _) | :low_bits(_, _) | :joined(_, _) => "({expression(term)})"
+    :by_sign(_, _) | :sign_step | :shifted(_, _) | :low_bits(_, _) | :joined(_, _) =>
+      "({expression(term)})"
   }
 }
 
@@ -41,6 +42,7 @@ fn expression(term: Term) -> Text {
     :constant(value) => literal(value)
     :by_sign(if_negative, otherwise) => "{literal(if_negative)} if x < 0 else {literal(otherwise)}"
     :magnitude => "abs(x)"
+    :sign_step => "1 if x < 0 else 0"
     :variable(name) => name.name
     :times(name, factor) => "{name.name} * {literal(factor)}"
     :shifted(name, shift) => "{name.name} >> {shift}"

@@ -1,4 +1,4 @@
-import ./helpers { number, plain_recipe }
+import ./helpers { number, plain_recipe, signed_recipe }
 
 test "steps that do nothing are left out" {
   expect steps(plain_recipe(8, 1, 1, 0))[1..3] == ["    t: u8 = x", "    y: u8 = t"]
@@ -24,5 +24,26 @@ test "a recipe with every step" {
         rest: u16 = ((high & 0xf) << 8) | (low & 0xff)
         if rest < 9: y -= y & 1
         return -y if x < 0 else y
+    """
+}
+
+test "a signed product's lines are on x itself, and only rest is unsigned" {
+  recipe = Recipe {
+    ..signed_recipe(8, 3, 0x0203, 12),
+    addend: number(0x0405),
+    negative_addend: number(0x0406),
+    whole: number(7),
+    tie: number(9),
+    has_sign_step: true,
+  }
+
+  expect steps(recipe).join("\n") == """
+    def scale(x: i8) -> i8:
+        low: i16 = x * 3 + (6 if x < 0 else 5)
+        high: i16 = x * 2 + 4 + (low >> 8)
+        y: i8 = x * 7 + (high >> 4) + (1 if x < 0 else 0)
+        rest: u16 = ((high & 0xf) << 8) | (low & 0xff)
+        if rest < 9: y -= y & 1
+        return y
     """
 }

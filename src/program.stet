@@ -2,18 +2,20 @@
 part proofs/program
 
 import big { power }
-import ./machine { Variable, Variables }
+import ./machine { Line, Variable, Variables }
 import ./recipe { Recipe }
 import ./scaling { Natural }
-import ./words { Word }
+import ./words { IntegerType, Word }
 
-// The input is x. All the other variables are unsigned.
+// The input is x. The other variables are unsigned, except that with a signed product only `rest`
+// is.
 pub type Name = x | n | t | low | high | y | rest
 
 pub type Term =
   | constant(Natural)
   | by_sign(if_negative: Natural, otherwise: Natural)
   | magnitude  // abs(x)
+  | sign_step  // 1 if x < 0 else 0
   | variable(Name)
   | times(Name, factor: Natural)
   | shifted(Name, shift: Size)
@@ -21,7 +23,7 @@ pub type Term =
   | joined(from_high: Size, from_low: Size)  // that many low bits of `high`, and then of `low`
 
 pub type Step =
-  | assign(Name, bits: Size, sum: List<Term>)
+  | assign(Name, IntegerType, sum: List<Term>)
   | round_to_even(tie: Natural)  // if rest < tie: y -= y & 1
 
 // Takes x and returns y, which gets the sign of x if `restores_sign` is set.
@@ -45,8 +47,8 @@ pub fn Program.of(recipe: Recipe) -> Program {
   }
 
   steps =
-    magnitude_steps(recipe.word) + product_steps(recipe) + [scaled_step(recipe)] + tie_steps(recipe)
-  program = Program { word: recipe.word, steps, restores_sign: recipe.word.is_signed }
+    magnitude_steps(recipe) + product_steps(recipe) + [scaled_step(recipe)] + tie_steps(recipe)
+  program = Program { word: recipe.word, steps, restores_sign: takes_magnitude(recipe) }
   prove every x in recipe.word.range().low.value()..=recipe.word.range().high.value() {
     follows(program, recipe, x)
   } by {
@@ -56,8 +58,13 @@ pub fn Program.of(recipe: Recipe) -> Program {
   program
 }
 
-fn magnitude_steps(word: Word) -> List<Step> {
-  if word.is_signed { [:assign(:n, word.bits, [:magnitude])] } else { [] }
+fn takes_magnitude(recipe: Recipe) -> Bool {
+  recipe.word.is_signed and not recipe.is_signed_product
+}
+
+fn magnitude_steps(recipe: Recipe) -> List<Step> {
+  if not takes_magnitude(recipe) { return [] }
+  [:assign(:n, IntegerType { bits: recipe.word.bits }, [:magnitude])]
 }
 
 // No machine has a three-word product, so it's worked out in two parts of two words each.
@@ -70,19 +77,23 @@ fn product_steps(recipe: Recipe) -> List<Step> {
 }
 
 fn product_step(recipe: Recipe) -> Step {
-  terms = product_terms(recipe.word, recipe.multiplier, recipe.addend, recipe.negative_addend)
-  :assign(:t, recipe.type_of(:product).bits, terms)
+  terms = product_terms(recipe, recipe.multiplier, recipe.addend, recipe.negative_addend)
+  :assign(:t, recipe.type_of(:product), terms)
 }
 
 fn low_step(recipe: Recipe) -> Step {
   bits = recipe.word.bits
   terms = product_terms(
-    recipe.word,
+    recipe,
     low_word(recipe.multiplier, bits),
     low_word(recipe.addend, bits),
     low_word(recipe.negative_addend, bits),
   )
-  :assign(:low, 2 * bits, terms)
+  :assign(:low, double_word(recipe), terms)
+}
+
+fn double_word(recipe: Recipe) -> IntegerType {
+  IntegerType { bits: 2 * recipe.word.bits, is_signed: recipe.is_signed_product }
 }
 
 fn low_word(constant: Natural, bits: Size) -> Natural {
@@ -92,12 +103,12 @@ fn low_word(constant: Natural, bits: Size) -> Natural {
 fn high_step(recipe: Recipe) -> Step {
   bits = recipe.word.bits
   terms = product_terms(
-    recipe.word,
+    recipe,
     high_words(recipe.multiplier, bits),
     high_words(recipe.addend, bits),
     high_words(recipe.negative_addend, bits),
   )
-  :assign(:high, 2 * bits, terms + [shifted(:low, bits)])
+  :assign(:high, double_word(recipe), terms + [shifted(:low, bits)])
 }
 
 fn high_words(constant: Natural, bits: Size) -> Natural {
@@ -105,13 +116,17 @@ fn high_words(constant: Natural, bits: Size) -> Natural {
 }
 
 fn scaled_step(recipe: Recipe) -> Step {
-  quotient = if recipe.product_words == 3 {
+  var terms = times(recipe, recipe.whole) + [quotient(recipe)]
+  if recipe.has_sign_step { terms.push(:sign_step) }
+  :assign(:y, recipe.type_of(:scaled), terms)
+}
+
+fn quotient(recipe: Recipe) -> Term {
+  if recipe.product_words == 3 {
     shifted(:high, recipe.shift - recipe.word.bits)
   } else {
     shifted(:t, recipe.shift)
   }
-
-  :assign(:y, recipe.word.bits, times(recipe.word, recipe.whole) + [quotient])
 }
 
 fn tie_steps(recipe: Recipe) -> List<Step> {
@@ -122,21 +137,23 @@ fn tie_steps(recipe: Recipe) -> List<Step> {
 fn rest_step(recipe: Recipe) -> Step {
   bits = recipe.word.bits
   if recipe.product_words == 3 {
-    :assign(:rest, 2 * bits, [:joined(recipe.shift - bits, bits)])
+    :assign(:rest, IntegerType { bits: 2 * bits }, [:joined(recipe.shift - bits, bits)])
   } else {
-    :assign(:rest, recipe.type_of(:product).bits, [:low_bits(:t, recipe.shift)])
+    :assign(:rest, IntegerType { bits: recipe.type_of(:product).bits }, [
+      :low_bits(:t, recipe.shift),
+    ])
   }
 }
 
-// The terms of |x| * multiplier + addend that aren't zero.
+// The terms of operand * multiplier + addend that aren't zero.
 fn product_terms(
-  word: Word,
+  recipe: Recipe,
   multiplier: Natural,
   addend: Natural,
   negative_addend: Natural,
 ) -> List<Term> {
-  var terms = times(word, multiplier)
-  if word.is_signed and negative_addend != addend {
+  var terms = times(recipe, multiplier)
+  if recipe.word.is_signed and negative_addend != addend {
     terms.push(:by_sign(negative_addend, addend))
   } else if not addend.is_zero() {
     terms.push(:constant(addend))
@@ -145,16 +162,16 @@ fn product_terms(
   terms
 }
 
-fn times(word: Word, factor: Natural) -> List<Term> {
+fn times(recipe: Recipe, factor: Natural) -> List<Term> {
   match factor.to_int() {
     some(0) => []
-    some(1) => [:variable(magnitude_name(word))]
-    else => [:times(magnitude_name(word), factor)]
+    some(1) => [:variable(operand_name(recipe))]
+    else => [:times(operand_name(recipe), factor)]
   }
 }
 
-fn magnitude_name(word: Word) -> Name {
-  if word.is_signed { :n } else { :x }
+fn operand_name(recipe: Recipe) -> Name {
+  if takes_magnitude(recipe) { :n } else { :x }
 }
 
 fn shifted(name: Name, shift: Size) -> Term {
