@@ -5,7 +5,7 @@ import ./bounds
 import ./corners/corners { Corners }
 import ./formula { Formula }
 import ./ranges { Range }
-import ./recipe { Recipe }
+import ./recipe { Recipe, Value }
 import ./staircase { Line }
 import ./survey { Problem }
 import ./verdict { Accepted, Counterexample }
@@ -103,17 +103,13 @@ fn first_failure(problem: Problem, recipe: Recipe, inputs: Range, toward: End) -
   for track in survey.tracks(inputs, bounds.has_ties(problem, recipe)) {
     Range { low, high } = track.magnitudes(inputs)
     (start, stop) = if track.is_negative == (toward == :low) { (low, high) } else { (high, low) }
-    for difference in [
-      Corners.first_difference(
-        track.exact_line(problem.scaling),
-        track.recipe_line(recipe),
-        start,
-        stop,
-      ),
-      Corners.first_difference(zero, product_overflow(recipe, track.is_negative), start, stop),
-      Corners.first_difference(zero, output_overflow(recipe, track.is_negative), start, stop),
-    ] {
-      if difference is some(n) { failures.push(track.input(n)) }
+    var pairs: List<(Line, Line)> = [(track.exact_line(problem.scaling), track.recipe_line(recipe))]
+    for value in values_to_watch(recipe) {
+      pairs.push((zero, overflow(recipe, value, track.is_negative)))
+    }
+
+    for (a, b) in pairs {
+      if Corners.first_difference(a, b, start, stop) is some(n) { failures.push(track.input(n)) }
     }
   }
 
@@ -121,13 +117,38 @@ fn first_failure(problem: Problem, recipe: Recipe, inputs: Range, toward: End) -
   if toward == :low { in_order.last() } else { in_order.first() }
 }
 
-// A line in the input's magnitude, which gives 0 until the product overflows.
-fn product_overflow(recipe: Recipe, is_negative: Bool) -> Line {
-  line = Formula.of_recipe(recipe, is_negative).line
-  Line { ..line, slope: recipe.multiplier, divisor: two_to(recipe.type_of(:product).bits) }
+// With unsigned values, a part overflows no sooner than its sum, and y no sooner than the output.
+fn values_to_watch(recipe: Recipe) -> List<Value> {
+  if not recipe.is_signed_product { return [:product, :output] }
+  [:product, :multiple, :scaled, :whole_term, :unstepped, :output]
 }
 
-// The same for the output, which overflows no later than y does.
+// A line in the input's magnitude, which gives 0 wherever the value fits.
+fn overflow(recipe: Recipe, value: Value, is_negative: Bool) -> Line {
+  nothing = Integer.from_int(0)
+  addend = if is_negative { recipe.negative_addend } else { recipe.addend }
+  sign_step = if is_negative and recipe.has_sign_step { two_to(recipe.shift) } else { nothing }
+  rise = recipe.whole.shl(recipe.shift).add(recipe.multiplier)
+
+  // The value is (operand * factor + offset) >> shift.
+  (factor, offset, shift) = match value {
+    :product => (recipe.multiplier, addend, 0)
+    :multiple => (recipe.multiplier, nothing, 0)
+    :scaled => (rise, addend.add(sign_step), recipe.shift)
+    :whole_term => (recipe.whole, nothing, 0)
+    :unstepped => (rise, addend, recipe.shift)
+    :input => panic("the inputs are all in the word")
+    :output => return output_overflow(recipe, is_negative)
+  }
+
+  room = recipe.type_of(value)
+  Line {
+    slope: if is_negative and recipe.is_signed_product { factor.neg() } else { factor },
+    offset: offset.sub(room.range().low.shl(shift)),
+    divisor: two_to(room.bits + shift),
+  }
+}
+
 fn output_overflow(recipe: Recipe, is_negative: Bool) -> Line {
   Formula { line, tie } = Formula.of_recipe(recipe, is_negative)
   word = recipe.word.range()

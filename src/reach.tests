@@ -1,7 +1,7 @@
 import random
 import ./corners/corners { Corners }
 import ./finder
-import ./helpers { between, number, plain_recipe, problem_of }
+import ./helpers { between, number, plain_recipe, problem_of, signed_recipe }
 import ./model
 import ./scaling { Rounding }
 import ./words { IntegerType }
@@ -77,4 +77,65 @@ test "any constants that are right at the start have a reach, whichever way they
   }
 
   expect measured > 300
+}
+
+test "a signed product's reach ends at its first failures, of whatever kind" {
+  rounding = each(Rounding.all)
+  var rng = random.new(7), overflows = Set<Value>()
+  for _ in 0..1500 {
+    bits = 1 + rng.below(6)
+    denominator = 1 + rng.below(8)
+    numerator = rng.below(4 * denominator)
+    shift = rng.below(bits + 1)
+    multiplier = ((numerator % denominator) << shift) / denominator + rng.below(2)
+    recipe = Recipe {
+      ..signed_recipe(bits, 1 + rng.below(3), multiplier, shift),
+      addend: number(rng.below(1 << shift)),
+      negative_addend: number(rng.below(1 << shift)),
+      whole: number(numerator / denominator),
+      tie: number(rng.below(1 << shift) / denominator),
+      has_sign_step: rng.below(2) == 0,
+    }
+
+    if recipe.misfit() is not none { continue }
+    start = rng.below(1 << bits) - (1 << (bits - 1))
+    problem = problem_of(numerator, denominator, rounding, start, start)
+    failures = model.failures(Problem { ..problem, range: recipe.word.range() }, recipe)
+    found = measure(problem, recipe)
+    expect (found is none) == failures.has(start)
+
+    reach = found else continue
+    nearest = [failures.filter(x => x < start).max(), failures.filter(x => x > start).min()]
+    expect reach.failures.map(failure => model.small(failure.input)) == nearest.filter_map(x => x)
+    overflows.extend(reach.failures.filter_map(failure => failure.overflow))
+  }
+
+  expect overflows.has_all(Set.of([Value.product, :multiple, :scaled]))
+}
+
+test "the reach stops where only part of y, or the tie step, overflows" {
+  triple = Recipe { ..signed_recipe(8, 1, 0, 0), whole: number(3) }
+  (recipe, problem, input, value) = each(
+    (
+      Recipe { ..triple, negative_addend: number(1) },
+      problem_of(299, 100, :toward_zero, -1, -1),
+      -43,
+      Value.whole_term,
+    ),
+    (
+      Recipe { ..triple, whole: number(2), multiplier: number(1), has_sign_step: true },
+      problem_of(299, 100, :toward_zero, -1, -1),
+      -43,
+      Value.unstepped,
+    ),
+    (
+      Recipe { ..signed_recipe(1, 2, 0, 1), tie: number(1), whole: number(1) },
+      problem_of(2, 1, :floor, 0, 0),
+      -1,
+      Value.output,
+    ),
+  )
+  expect measure(problem, recipe) is some(reach)
+    and reach.failures[0].input == number(input)
+    and reach.failures[0].overflow == value
 }
