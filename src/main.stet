@@ -15,11 +15,12 @@ import ./words { IntegerType, Word }
 // Finds and checks multiply-and-shift recipes for scaling integers by a fraction P/Q.
 // Numbers may be written as 1_000, 0xff, 10^9 or 2^32-1.
 data Options {
-  from: Number?,       // the lowest input (default: 0)
-  to: Number,          // the highest input
-  rounding: Rounding,  // how answers are rounded
-  bits: Bits,          // the size of the input and the answer (1 to 65536)
-  signed: Bool,        // the word is signed, even if no input is negative
+  from: Number?,         // the lowest input (default: 0)
+  to: Number,            // the highest input
+  rounding: Rounding,    // how answers are rounded
+  bits: Bits,            // the size of the input and the answer (1 to 65536)
+  signed: Bool,          // the word is signed, even if no input is negative
+  signed_product: Bool,  // multiply x, not |x|, in signed types (implies --signed)
   command: Command,
 }
 
@@ -38,6 +39,7 @@ data Check {
   negative_addend: Constant?,  // the addend if x is negative (default: the same)
   whole: Constant?,  // add |x| * K to y
   tie: Constant?,  // round y down to even if the bits shifted out are below T
+  sign_step: Bool,  // add 1 to y if x is negative (needs --signed-product)
   product_words: Words = Words { value: 1 },  // how many words hold |x| * M + A (1 to 3)
 }
 
@@ -61,7 +63,7 @@ Check is cli.Cli {
   product_words as "--product-words N"
 }
 
-fn Check.recipe(self, word: Word) -> Recipe {
+fn Check.recipe(self, word: Word, is_signed_product: Bool) -> Recipe {
   zero = Integer.from_int(0)
   addend = @addend?.value else zero
   Recipe {
@@ -73,6 +75,8 @@ fn Check.recipe(self, word: Word) -> Recipe {
     negative_addend: @negative_addend?.value else addend,
     whole: @whole?.value else zero,
     tie: @tie?.value else zero,
+    is_signed_product,
+    has_sign_step: @sign_step,
   }
 }
 
@@ -82,7 +86,7 @@ fn Options.range(self) -> Range {
 
 fn Options.word(self) -> Word {
   has_negatives = @range().low.compare(Integer.from_int(0)) < 0
-  IntegerType { bits: @bits.value, is_signed: @signed or has_negatives }
+  IntegerType { bits: @bits.value, is_signed: @signed or @signed_product or has_negatives }
 }
 
 fn Options.problem(self, fraction: Fraction) -> Problem {
@@ -95,6 +99,10 @@ fn Options.mistake(self) -> LogLine? {
   if range.is_empty() { return "--to is below --from" }
   if not @word().has(range.low) { return "--from doesn't fit in {@word()}" }
   if not @word().has(range.high) { return "--to doesn't fit in {@word()}" }
+  if @command is :check(_, given) and given.sign_step and not @signed_product {
+    return "--sign-step needs --signed-product"
+  }
+
   none
 }
 
@@ -117,12 +125,12 @@ spec fn Options.lowest_input(self) -> Int {
 }
 
 spec fn Options.names(self, word: Word) -> Bool {
-  word.bits == @bits.value and word.is_signed == (@signed or @lowest_input() < 0)
+  word.bits == @bits.value and word.is_signed == (@signed or @signed_product or @lowest_input() < 0)
 }
 
 // Whether the recipe is for the user's machine and, with `check`, has the user's own constants.
 spec fn Options.allows(self, recipe: Recipe) -> Bool {
-  @names(recipe.word) and match @command {
+  @names(recipe.word) and recipe.is_signed_product == @signed_product and match @command {
     :find(_, limits) => recipe.product_words <= limits.product_words.value
     :check(_, given) => recipe.product_words == given.product_words.value
       and recipe.multiplier == given.multiplier.value
@@ -131,6 +139,7 @@ spec fn Options.allows(self, recipe: Recipe) -> Bool {
       and recipe.negative_addend.value() == value_or(given.negative_addend, recipe.addend.value())
       and recipe.whole.value() == value_or(given.whole, 0)
       and recipe.tie.value() == value_or(given.tie, 0)
+      and recipe.has_sign_step == given.sign_step
   }
 }
 
@@ -160,8 +169,8 @@ fn run(options: Options) -> Report {
   // They're rejected with no counterexample only if they really don't fit the user's machine.
   claim if result is :misfit(_) {
     options.command is :check(_, given)
-      and options.allows(given.recipe(options.word()))
-      and not given.recipe(options.word()).fits_machine()
+      and options.allows(given.recipe(options.word(), options.signed_product))
+      and not given.recipe(options.word(), options.signed_product).fits_machine()
   }
 
   // If an answer is said to overflow the user's word, it does.
@@ -183,7 +192,10 @@ fn run(options: Options) -> Report {
     )
     :check(fraction, constants) => {
       problem = options.problem(fraction)
-      report.of_verdict(problem, verdict.judge(problem, constants.recipe(word)))
+      report.of_verdict(
+        problem,
+        verdict.judge(problem, constants.recipe(word, options.signed_product)),
+      )
     }
   }
 }

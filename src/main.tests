@@ -227,3 +227,44 @@ test "every option that takes a number takes it in the ways that --help lists" {
     }
   }
 }
+
+test "a sign step without a signed product is a mistake" {
+  expect nodiv("{check_tenth} --from -9 --to 9 --word 32 --sign-step") == 2
+  expect Stdout.out == ""
+    and Log.lines.any(line => line.contains("--sign-step needs --signed-product"))
+}
+
+test "a signed product makes the word signed" {
+  expect nodiv("{check_tenth} --to 2^15 --word 16 --signed-product") == 2
+  expect Log.lines.any(line => line.contains("--to doesn't fit in i16"))
+}
+
+test "a signed product's rejection has the hint unless y overflows" {
+  (arguments, reason, has_hint) = each(
+    ("3/1 --from -43 --multiplier 3", "at x = -43, the product is -129, which overflows i8.", true),
+    (
+      "299/100 --from -43 --multiplier 3 --negative-addend 1",
+      "at x = -43, part of the product is -129, which overflows i8.",
+      true,
+    ),
+    (
+      "3/1 --from -43 --multiplier 0 --whole 3",
+      "at x = -43, y is -129, which overflows i8.",
+      false,
+    ),
+    (
+      "299/100 --from -44 --multiplier 0 --whole 3 --negative-addend 3 --sign-step",
+      "at x = -44, part of y is -132, which overflows i8.",
+      true,
+    ),
+    (
+      "299/100 --from -43 --multiplier 1 --whole 2 --sign-step",
+      "at x = -43, part of y is -129, which overflows i8.",
+      true,
+    ),
+    ("3/1 --multiplier 128", "each constant has to fit in the product's signed type. --", true),
+  )
+  expect nodiv("check {arguments} --to 9 --round ceiling --word 8 --shift 0 --signed-product") == 1
+  expect Stdout.out.starts_with("Rejected: {reason}")
+  expect Stdout.out.contains("--product-words sets the product's width.") == has_hint
+}

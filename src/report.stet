@@ -93,7 +93,8 @@ pub fn Report.text(self) -> Text {
 const width_hint = "--product-words sets the product's width."
 
 fn refutation(problem: Problem, counterexample: Counterexample, reach: Reach?) -> Text {
-  hints: List<Text> = if counterexample.overflow == :product { [width_hint] } else { [] }
+  is_too_narrow = counterexample.overflow is some(value) and value.widens_with_product
+  hints: List<Text> = if is_too_narrow { [width_hint] } else { [] }
   section("Rejected: {failure(counterexample)}.", extent(problem, reach) + hints)
     + "\n\n"
     + steps(counterexample.recipe)
