@@ -35,9 +35,15 @@ spec fn is_last_fit(scaling: Scaling, word: Word, too_far: Int, x: Int) -> Bool 
 }
 
 // Whether Go was asked for this kind of recipe, and had none. That it misses none is only tested.
-spec fn was_ruled_out(word: Word, product_words: Int, allows_tie_step: Bool) -> Bool {
+spec fn was_ruled_out(
+  word: Word,
+  is_signed_product: Bool,
+  product_words: Int,
+  allows_tie_step: Bool,
+) -> Bool {
   any Search.derive(request) returned none {
     request.word == word
+      and request.is_signed_product == is_signed_product
       and request.product_words == product_words
       and request.allows_tie_step == allows_tie_step
   }
@@ -45,11 +51,19 @@ spec fn was_ruled_out(word: Word, product_words: Int, allows_tie_step: Bool) -> 
 
 // Prefers no tie step, and then the narrowest product. A tie step is the last resort for any rule,
 // since it can make do with a smaller shift even if no answer is a tie.
-pub fn find(problem: Problem, word: Word, max_product_words: ProductWords) -> Finding {
+pub fn find(
+  problem: Problem,
+  word: Word,
+  max_product_words: ProductWords,
+  is_signed_product: Bool = false,
+) -> Finding {
+  require word.is_signed or not is_signed_product
+
   // What's found is for the problem and the machine that were asked about.
   claim if result is :found(accepted) {
     accepted.problem == problem
       and accepted.recipe.word == word
+      and accepted.recipe.is_signed_product == is_signed_product
       and accepted.recipe.product_words <= max_product_words
   }
 
@@ -59,20 +73,21 @@ pub fn find(problem: Problem, word: Word, max_product_words: ProductWords) -> Fi
 
   // There's a tie step only if every allowed width was searched in vain for a recipe without one.
   claim if result is :found(accepted) and not accepted.recipe.tie.is_zero() {
-    every width in 1..=max_product_words { was_ruled_out(word, width, false) }
+    every width in 1..=max_product_words { was_ruled_out(word, is_signed_product, width, false) }
   }
 
   // Each narrower product was searched in vain too, with a tie step if this recipe has one.
   claim if result is :found(accepted) {
     every width in 1..accepted.recipe.product_words {
-      was_ruled_out(word, width, not accepted.recipe.tie.is_zero())
+      was_ruled_out(word, is_signed_product, width, not accepted.recipe.tie.is_zero())
     }
   }
 
   // Preferring no tie step never costs the user a recipe.
   claim if result is :nothing {
     every width in 1..=max_product_words {
-      was_ruled_out(word, width, false) and was_ruled_out(word, width, true)
+      was_ruled_out(word, is_signed_product, width, false)
+        and was_ruled_out(word, is_signed_product, width, true)
     }
   }
 
@@ -91,9 +106,17 @@ pub fn find(problem: Problem, word: Word, max_product_words: ProductWords) -> Fi
   whole = Scaling { ..scaling, rounding: :floor }.answer(Integer.from_int(1))
   for allows_tie_step in [false, true] {
     for product_words in 1..=max_product_words {
-      candidate = Search.derive(Request { samples, word, product_words, allows_tie_step, whole })
-        else continue
+      candidate = Search.derive(Request {
+        samples,
+        word,
+        product_words,
+        allows_tie_step,
+        is_signed_product,
+        whole,
+      }) else continue
+
       if candidate.word != word or candidate.product_words != product_words { return :unproved }
+      if candidate.is_signed_product != is_signed_product { return :unproved }
       if not allows_tie_step and not candidate.tie.is_zero() { return :unproved }
       :accepted(accepted) = verdict.judge(problem, candidate) else return :unproved
       return :found(accepted)

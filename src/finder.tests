@@ -1,5 +1,5 @@
 import random
-import ./helpers { between, number, plain_recipe, problem_of }
+import ./helpers { between, number, plain_recipe, problem_of, signed_recipe }
 import ./model
 import ./preference { Rank, rank }
 import ./ranges { Range }
@@ -30,6 +30,10 @@ test "if the answers fit, a recipe is found, and is right for every input" {
     if answers.all(answer => least <= answer <= most) {
       expect finding is :found(accepted) and model.failures(problem, accepted.recipe).is_empty()
       found += 1
+      if word.is_signed {
+        expect find(problem, word, 3, is_signed_product: true) is :found(signed)
+          and model.failures(problem, signed.recipe).is_empty()
+      }
     } else {
       expect finding is :answer_overflows(_, _)
     }
@@ -47,7 +51,11 @@ test "a fraction of at most one has a recipe for every 64-bit input" (
   word = IntegerType { bits: 64, is_signed }
   numerator = Integer.from_i128(min(a, b))
   scaling = Scaling { numerator, denominator: Integer.from_i128(max(a, b)).add_int(1), rounding }
-  expect find(Problem { scaling, range: word.range() }, word, 3) is :found(_)
+  problem = Problem { scaling, range: word.range() }
+  expect find(problem, word, 3) is :found(_)
+  if is_signed {
+    expect find(problem, word, 3, is_signed_product: true) is :found(_)
+  }
 }
 
 // Every one-word addend with which the recipe is right for all these inputs.
@@ -296,4 +304,14 @@ test "an exact candidate isn't passed on if it has a tie step that wasn't asked 
 
   Search.derive.answer_next(candidate)
   expect find(problem, candidate.word, 3) is :unproved
+}
+
+test "an exact candidate isn't passed on if its product isn't of the kind that was asked for" {
+  is_signed_product = each(false, true)
+  problem = problem_of(1, 4, :floor, 0, 100)
+  candidate = Recipe { ..signed_recipe(8, 1, 1, 2), is_signed_product: not is_signed_product }
+  expect verdict.judge(problem, candidate) is :accepted(_)
+
+  Search.derive.answer_next(candidate)
+  expect find(problem, candidate.word, 3, is_signed_product) is :unproved
 }

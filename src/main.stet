@@ -186,7 +186,7 @@ fn run(options: Options) -> Report {
   word = options.word()
   match options.command {
     :find(fraction, Find { product_words }) => report.of_finding(
-      finder.find(options.problem(fraction), word, product_words.value),
+      finder.find(options.problem(fraction), word, product_words.value, options.signed_product),
       word,
       product_words.value,
     )

@@ -268,3 +268,26 @@ test "a signed product's rejection has the hint unless y overflows" {
   expect Stdout.out.starts_with("Rejected: {reason}")
   expect Stdout.out.contains("--product-words sets the product's width.") == has_hint
 }
+
+test "with a signed product, an eighth rounded down is a bare shift" {
+  expect recipe_lines("find 1/8 --from -2^31 --to 2^31-1 --round floor --word 32 --signed-product")
+    == ["t: i32 = x", "y: i32 = t >> 3", "return y"]
+}
+
+test "find takes no sign step that would overflow part of y" {
+  problem = "299/100 --to -1 --round ceiling --word 8 --signed-product"
+  expect recipe_lines("find {problem} --from -42")
+    == ["t: i8 = x * 3", "y: i8 = t + (1 if x < 0 else 0)", "return y"]
+  expect recipe_lines("find {problem} --from -43")
+    == ["t: i8 = x + 1", "y: i8 = x * 2 + t", "return y"]
+}
+
+test "with a signed product, find says as before why there's no recipe" {
+  expect nodiv("find 2/1 --to 64 --round floor --word 8 --signed-product") == 1
+  expect Stdout.out.starts_with("No recipe: the answer for x = 64 is 128, which overflows i8.")
+
+  Stdout.out.clear()
+  expect nodiv("find 1/10 --to 2^31-1 --round floor --word 32 --signed-product --product-words 1")
+    == 1
+  expect Stdout.out.starts_with("No recipe was found whose product fits in 32 bits.")
+}

@@ -4,6 +4,7 @@
 // its error is small enough to give the right answer. Those bounds are linear, so they're solved
 // exactly. Doubling a solution gives one for the next shift, so the least shift that has one can be
 // found by bisection. It also has the smallest values, so if they overflow, any other shift's would.
+// A signed product keeps all of that, with the input itself as n.
 package main
 
 import (
@@ -14,50 +15,87 @@ import (
 	. "nodiv/src/arith"
 )
 
-// Derive prefers no whole part, then the fewest addends, and then the smallest shift.
+// Derive prefers no whole part, then the fewest addends, no sign step, and the smallest shift.
 func Derive(request Request) *Recipe {
-	bits := request.Word.Bits
 	wholes := []*big.Int{Zero}
 	if request.Whole.Sign() > 0 {
 		wholes = append(wholes, request.Whole)
 	}
 
-	firstShift, lastShift := 0, request.ProductWords*bits-1
-	if request.ProductWords == 3 {
-		// Two words after the point can tell apart any fractions that one word of input can.
-		firstShift, lastShift = bits, 2*bits
+	signSteps := []bool{false}
+	if request.IsSignedProduct {
+		signSteps = append(signSteps, true)
 	}
 
 	for _, whole := range wholes {
 		for addends := 0; addends <= 2; addends++ {
-			at := func(shift int) *Recipe { return attempt{request, addends, whole, shift}.solve() }
-			if at(lastShift) == nil {
-				continue // No smaller shift has a solution either, which bisecting is slow to find out.
-			}
-			shift := sort.Search(lastShift, func(shift int) bool { return at(shift) != nil })
-			if recipe := at(max(shift, firstShift)); recipe != nil && fits(recipe, request.Samples) {
-				return recipe
+			for _, hasSignStep := range signSteps {
+				kind := attempt{request: request, addends: addends, whole: whole, hasSignStep: hasSignStep}
+				if recipe := kind.shortest(); recipe != nil {
+					return recipe
+				}
 			}
 		}
 	}
 	return nil
 }
 
-// fits bounds the constants and the product. The samples include both ends of the range, where the
-// product is largest.
-func fits(recipe *Recipe, samples []Sample) bool {
-	bits := recipe.Word.Bits
-	for _, sample := range samples {
-		n, addend := sample.Input, recipe.Addend
-		if n.Sign() < 0 {
-			n, addend = Neg(n), recipe.NegativeAddend
-		}
-		if Add(Mul(n, recipe.Multiplier), addend).BitLen() > recipe.ProductWords*bits {
-			return false
-		}
+// shortest returns the recipe of this kind with the smallest shift, or nil if that doesn't fit.
+func (a attempt) shortest() *Recipe {
+	bits := a.request.Word.Bits
+	firstShift, lastShift := 0, a.request.ProductWords*bits-1
+	if a.request.ProductWords == 3 {
+		// Two words after the point can tell apart any fractions that one word of input can.
+		firstShift, lastShift = bits, 2*bits
 	}
-	return recipe.Whole.BitLen() <= bits && recipe.Multiplier.BitLen() <= max(1, recipe.ProductWords-1)*bits
+
+	at := func(shift int) *Recipe {
+		a.shift = shift
+		return a.solve()
+	}
+	if at(lastShift) == nil {
+		return nil // No smaller shift has a solution either, which bisecting is slow to find out.
+	}
+	shift := sort.Search(lastShift, func(shift int) bool { return at(shift) != nil })
+	if recipe := at(max(shift, firstShift)); recipe != nil && a.fits(recipe) {
+		return recipe
+	}
+	return nil
 }
+
+// operand returns an input or an answer as the recipe has it, which is its magnitude unless the
+// product is signed.
+func (a attempt) operand(n *big.Int) *big.Int {
+	if a.request.IsSignedProduct {
+		return n
+	}
+	return new(big.Int).Abs(n)
+}
+
+// fits bounds the constants and the product. The samples include both ends of the range, where the
+// product and its parts come nearest to overflowing.
+func (a attempt) fits(recipe *Recipe) bool {
+	values := []*big.Int{recipe.Multiplier, recipe.Whole, recipe.Addend, recipe.NegativeAddend}
+	for _, sample := range a.request.Samples {
+		addend := recipe.Addend
+		if sample.Input.Sign() < 0 {
+			addend = recipe.NegativeAddend
+		}
+		multiple := Mul(a.operand(sample.Input), recipe.Multiplier)
+		values = append(values, multiple, Add(multiple, addend))
+	}
+
+	bits := recipe.Word.Bits
+	least, most := Zero, Ones(recipe.ProductWords*bits)
+	if recipe.IsSignedProduct {
+		least, most = leastSigned(recipe.ProductWords*bits), Ones(recipe.ProductWords*bits-1)
+	}
+	overflows := func(value *big.Int) bool { return value.Cmp(least) < 0 || value.Cmp(most) > 0 }
+	return !slices.ContainsFunc(values, overflows) &&
+		recipe.Whole.BitLen() <= bits && recipe.Multiplier.BitLen() <= max(1, recipe.ProductWords-1)*bits
+}
+
+func leastSigned(bits int) *big.Int { return Neg(Add(Ones(bits-1), One)) }
 
 // A bound compares n*multiplier + addend with limit + ties*threshold, where ties is -1, 0 or 1.
 type bound struct {
@@ -101,16 +139,26 @@ func (b bounds) leastAddend(multiplier, threshold *big.Int) *big.Int {
 }
 
 type attempt struct {
-	request Request
-	addends int // With two, each sign has its own.
-	whole   *big.Int
-	shift   int
+	request     Request
+	addends     int // With two, each sign has its own.
+	whole       *big.Int
+	hasSignStep bool
+	shift       int
+}
+
+// leastProduct returns the least one for which n*whole + (product >> shift) is y.
+func (a attempt) leastProduct(n, y *big.Int) *big.Int {
+	return new(big.Int).Lsh(Sub(y, Mul(n, a.whole)), uint(a.shift))
 }
 
 // window returns the least and greatest products that give the sample's answer.
 func (a attempt) window(sample Sample) (lower, upper bound) {
-	n, answer := new(big.Int).Abs(sample.Input), new(big.Int).Abs(sample.Answer)
-	least := new(big.Int).Lsh(Sub(answer, Mul(n, a.whole)), uint(a.shift))
+	n, answer := a.operand(sample.Input), a.operand(sample.Answer)
+	unstepped := answer
+	if a.hasSignStep && n.Sign() < 0 {
+		unstepped = Sub(answer, One)
+	}
+	least := a.leastProduct(n, unstepped)
 	lower, upper = bound{n, least, 0}, bound{n, Add(least, Ones(a.shift)), 0}
 
 	// The tie step moves each boundary from an even answer to an odd one up by the threshold.
@@ -143,6 +191,11 @@ func (a attempt) groups() []bounds {
 		}
 		lower, upper := a.window(sample)
 		group.lower, group.upper = append(group.lower, lower), append(group.upper, upper)
+
+		// In a one-word line, y has to fit before the sign step too.
+		if a.hasSignStep && a.request.ProductWords == 1 && sample.Answer.Cmp(leastSigned(a.request.Word.Bits)) == 0 {
+			group.lower = append(group.lower, bound{sample.Input, a.leastProduct(sample.Input, sample.Answer), 0})
+		}
 	}
 	return groups
 }
@@ -177,14 +230,16 @@ func (a attempt) solve() *Recipe {
 
 func (a attempt) recipe(groups []bounds, multiplier, threshold *big.Int) *Recipe {
 	return &Recipe{
-		Word:           a.request.Word,
-		ProductWords:   a.request.ProductWords,
-		Multiplier:     multiplier,
-		Shift:          a.shift,
-		Addend:         groups[0].leastAddend(multiplier, threshold),
-		NegativeAddend: groups[len(groups)-1].leastAddend(multiplier, threshold),
-		Whole:          a.whole,
-		Tie:            threshold,
+		Word:            a.request.Word,
+		ProductWords:    a.request.ProductWords,
+		Multiplier:      multiplier,
+		Shift:           a.shift,
+		Addend:          groups[0].leastAddend(multiplier, threshold),
+		NegativeAddend:  groups[len(groups)-1].leastAddend(multiplier, threshold),
+		Whole:           a.whole,
+		Tie:             threshold,
+		IsSignedProduct: a.request.IsSignedProduct,
+		HasSignStep:     a.hasSignStep,
 	}
 }
 

@@ -10,6 +10,7 @@ pub data Request {
   word: Word,
   product_words: ProductWords,
   allows_tie_step: Bool,
+  is_signed_product: Bool,
   whole: Integer,  // The fraction's whole part, which a recipe may multiply by separately.
 }
 
