@@ -5,6 +5,7 @@ import ./preference { Rank, rank }
 import ./ranges { Range }
 import ./recipe { Recipe }
 import ./scaling { Rounding }
+import ./signed_preference
 import ./words { IntegerType }
 
 test "division by ten gets the constants that compilers use" {
@@ -130,7 +131,7 @@ test "that holds for every rule, with negative inputs, and for fractions above o
   }
 }
 
-// The one known kind of request whose only one-word recipes are missed, which NOTES.md asks about.
+// The one known kind of request whose only one-word recipes are missed, which README.md describes.
 // They have a tie step, and a whole part of one for a fraction below one.
 fn is_known_miss(problem: Problem, word: Word) -> Bool {
   least = model.small(word.range().low)
@@ -211,6 +212,64 @@ test "a three-word product may be shifted by two whole words" {
   word = IntegerType { bits: 7 }
   expect found_rank(problem, word, 3)?.shift == 14
   expect_preferred_recipes(problem, word)
+}
+
+// With each limit on the product's width, find has to give the very recipe that comes first.
+fn expect_preferred_signed_recipes(problem: Problem, bits: Int) {
+  word = IntegerType { bits, is_signed: true }
+  for limit in 1..=3 {
+    finding = find(problem, word, limit, is_signed_product: true)
+    if signed_preference.best_recipe(problem, bits, limit) is some(best) {
+      expect finding is :found(accepted) and accepted.recipe == best
+    } else {
+      expect finding is :nothing and limit < 3
+    }
+  }
+}
+
+test "with a signed product, find gives the preferred recipe, down to its constants" {
+  set_time_limit(120s)
+  rounding = each(Rounding.all)
+  var rng = random.new(8)
+  for _ in 0..150 {
+    bits = 1 + rng.below(6)
+    denominator = 1 + rng.below(2 << rng.below(8))
+    numerator = rng.below((1 + rng.below(3)) * denominator)
+
+    // The answers fit the word between these.
+    half = 1 << (bits - 1)
+    least = -half * denominator / max(numerator, denominator)
+    most = (half - 1) * denominator / max(numerator, denominator)
+    low = if rng.below(2) == 0 { least } else { least + rng.below(most - least + 1) }
+    high = if rng.below(2) == 0 { most } else { low + rng.below(most - low + 1) }
+    expect_preferred_signed_recipes(problem_of(numerator, denominator, rounding, low, high), bits)
+  }
+}
+
+test "no rare kind of recipe with a signed product is missed" {
+  set_time_limit(120s)
+  (problem, bits, product_words, has_tie_step, has_whole, addends, has_sign_step) = each(
+    (problem_of(92, 140, :ceiling, -1, 3), 5, 1, false, false, 1, true),
+    (problem_of(7, 5, :ceiling, -12, -1), 5, 2, false, true, 0, true),
+    (problem_of(23, 14, :toward_zero, -10, 19), 6, 2, false, true, 1, true),
+    (problem_of(19, 16, :away_from_zero, -6, 5), 4, 2, false, true, 2, false),
+    (problem_of(54, 75, :floor, -8, 7), 4, 3, false, false, 0, false),
+    (problem_of(74, 120, :toward_zero, -16, 9), 5, 3, false, false, 0, true),
+    (problem_of(13, 17, :ceiling, -16, 15), 5, 3, false, false, 1, false),
+    (problem_of(40, 64, :half_even, -8, 15), 5, 3, false, false, 2, false),
+    (problem_of(4, 6, :toward_zero, -8, 1), 6, 1, true, false, 1, true),
+    (problem_of(9, 8, :half_even, -2, 6), 4, 1, true, true, 0, true),
+    (problem_of(333, 256, :ceiling, -3, 1), 3, 1, true, true, 2, false),
+    (problem_of(15, 20, :half_even, -16, -3), 5, 2, true, false, 0, true),
+    (problem_of(24, 31, :toward_zero, -16, 9), 5, 2, true, false, 1, true),
+    (problem_of(14, 12, :half_even, -27, 26), 6, 2, true, true, 1, false),
+    (problem_of(45, 26, :floor, -18, 18), 6, 2, true, true, 2, false),
+    (problem_of(39, 60, :half_even, -64, 63), 7, 3, true, false, 1, false),
+  )
+  expect signed_preference.best_recipe(problem, bits, product_words) is some(best)
+    and best.has_sign_step == has_sign_step
+    and rank(best) == Rank { shift: best.shift, product_words, has_tie_step, has_whole, addends }
+  expect_preferred_signed_recipes(problem, bits)
 }
 
 // Long words have too many recipes to try. So this takes what's found for a one-word product of

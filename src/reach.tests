@@ -80,6 +80,7 @@ test "any constants that are right at the start have a reach, whichever way they
 }
 
 test "a signed product's reach ends at its first failures, of whatever kind" {
+  set_time_limit(120s)
   rounding = each(Rounding.all)
   var rng = random.new(7), overflows = Set<Value>()
   for _ in 0..1500 {

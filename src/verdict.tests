@@ -62,6 +62,7 @@ test "the verdict is the one that trying every input gives" {
 }
 
 test "so is the verdict on a signed product, in words that are small enough to overflow" {
+  set_time_limit(120s)
   rounding = each(Rounding.all)
   var rng = random.new(6), accepted = 0, overflows = Set<Value>()
   for _ in 0..4000 {
