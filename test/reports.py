@@ -4,6 +4,7 @@
 The proofs stop short of the printed text, so this runs each recipe just as it's printed, over its
 whole range, and works out each inequality, test case and counterexample again.
 """
+import ast
 import math
 import os
 import random
@@ -41,6 +42,7 @@ SECTION = re.compile(
     r" +corner n +k +r +e((?:\n[ \d]+)+)"
 )
 N = Stairs(1, 0)
+SIGNED = "--signed-product"
 rng = random.Random(1)
 
 
@@ -54,10 +56,21 @@ def fits(value, type_name):
     return least <= value <= most
 
 
+def arithmetic(formula):
+    """A formula's multiplications and sums, in the order that they're worked out."""
+    if not isinstance(formula, ast.BinOp) or not isinstance(formula.op, (ast.Add, ast.Mult)):
+        return []
+    return arithmetic(formula.left) + arithmetic(formula.right) + [compile(ast.Expression(formula), "part", "eval")]
+
+
 def sides(low, high):
     """Each sign that the range has, with its least and greatest magnitudes."""
     both = [("", max(low, 0), high), ("-", max(-high, 1), -low)]
     return [(sign, least, most) for sign, least, most in both if least <= most]
+
+
+def side_ends(low, high):
+    return [-n if sign else n for sign, *magnitudes in sides(low, high) for n in magnitudes]
 
 
 def corners(staircase, low, high):
@@ -69,38 +82,51 @@ def corners(staircase, low, high):
 
 
 class Report:
-    def __init__(self, command, fraction, rule, low, high, word, constants={}):
+    def __init__(self, command, fraction, rule, low, high, word, constants={}, flags=""):
         options = " ".join(f"--{name} {value}" for name, value in constants.items())
         arguments = (
             f"{command} {fraction.numerator}/{fraction.denominator} --round {rule} --from {low} "
-            f"--to {high} --word {word[1:]} {'--signed' if word[0] == 'i' else ''} {options}"
+            f"--to {high} --word {word[1:]} {'--signed' if word[0] == 'i' else ''} {options} {flags}"
         )
         done = subprocess.run([os.environ["PROGRAM"], *arguments.split()], capture_output=True, text=True)
         assert done.stderr == "", done.stderr
         self.text, self.low, self.high, self.word = done.stdout, low, high, word
         self.fraction, self.rule, self.constants = fraction, rule, constants
+        self.is_signed_product, self.has_sign_step = "--signed-product" in flags, "--sign-step" in flags
+        self.letter = "i" if self.is_signed_product else "u"
         self.answer = lambda x: RULES[rule](x * fraction)
         self.is_accepted = self.text.startswith("Accepted")
         assert done.returncode == (0 if self.is_accepted else 1), self.text
 
         body = re.search(rf"def scale\(x: {word}\) -> {word}:\n(.*?return [^\n]*)", self.text, re.S)[1]
-        self.types = dict(re.findall(r"(\w+): (u\d+) =", body), result=word)
-        source = re.sub(r": u\d+ =", " =", textwrap.dedent(body)).replace("return", "result =")
+        self.types = dict(re.findall(r"(\w+): ([iu]\d+) =", body), result=word)
+        for name in self.types.keys() - {"result"}:
+            assert self.types[name][0] == ("u" if name == "rest" else self.letter)
+        source = re.sub(r": [iu]\d+ =", " =", textwrap.dedent(body)).replace("return", "result =")
         self.code = compile(source, "recipe", "exec")
         self.lines = source.splitlines()
         bits = int(word[1:])
-        self.product, self.product_type = (
-            (f"high * 2^{bits} + low % 2^{bits}", f"u{3 * bits}") if "high" in self.types else ("t", self.types["t"])
-        )
+        self.product, self.product_type = ("t", self.types.get("t"))
+        if "high" in self.types:
+            self.product, self.product_type = f"high * 2^{bits} + low % 2^{bits}", f"{self.letter}{3 * bits}"
+
+        # For each variable, the type at which its line is worked out, and the line's parts.
+        self.parts = {}
+        for line in ast.parse(source).body:
+            if isinstance(line, ast.Assign):
+                names = [node.id for node in ast.walk(line) if isinstance(node, ast.Name)]
+                width = max(int(self.types.get(name, word)[1:]) for name in names)
+                self.parts[names[0]] = f"{self.types[names[0]][0]}{width}", arithmetic(line.value)
 
     def run(self, x):
-        """Returns the recipe's variables, and each value that it assigned but that doesn't fit."""
-        types, overflows = self.types, []
+        """Returns the recipe's variables, and each value that doesn't fit, as (line's variable, value, type)."""
+        types, parts, overflows = self.types, self.parts, []
 
         class Variables(dict):
             def __setitem__(self, name, value):
-                if not fits(value, types[name]):
-                    overflows.append(value)
+                line_type, formulas = parts[name]
+                values = [(eval(formula, {}, self), line_type) for formula in formulas] + [(value, types[name])]
+                overflows.extend((name, *each) for each in values if not fits(*each))
                 super().__setitem__(name, value)
 
         variables = Variables(x=x)
@@ -117,12 +143,13 @@ class Report:
     def recipe_stairs(self, sign):
         """Runs the recipe on all the inputs of one sign. Returns y and the tie threshold."""
         *lines, ending = self.lines
-        assert ending == ("result = -y if x < 0 else y" if self.word[0] == "i" else "result = y")
+        takes_magnitude = self.word[0] == "i" and not self.is_signed_product
+        assert ending == ("result = -y if x < 0 else y" if takes_magnitude else "result = y")
         tie_step = re.fullmatch(r"if rest < (\w+): y -= y & 1", lines[-1])
-        variables = {"x": N} if self.word[0] == "u" else {"x": -1 if sign else 0, "abs": lambda _: N}
+        variables = {"x": None, "abs": lambda _: N} if takes_magnitude else {"x": -N if sign else N}
         for line in lines[:-1] if tie_step else lines:
             name, formula = line.split(" = ")
-            value = eval(formula, variables)
+            value = eval(formula.replace("x < 0", str(sign == "-")), variables)
             variables[name] = as_stairs(value) if isinstance(value, int) else value
         if tie_step:
             assert variables["rest"] == variables["y"].shifted_out()
@@ -142,9 +169,12 @@ class Report:
     def lines_to_compare(self, sign):
         """The answer's staircase and the recipe's, or with ties, theirs for each half of the answer."""
         (exact, exact_tie), (actual, actual_tie) = self.answer_stairs(sign), self.recipe_stairs(sign)
+        lower, upper = actual.halves(actual_tie)
+        if sign and self.is_signed_product:
+            actual, lower, upper = -actual, -upper, -lower
         if not exact_tie and not actual_tie:
             return [("|answer|", exact, actual)]
-        return list(zip(["|answer| // 2", "(|answer| + 1) // 2"], exact.halves(exact_tie), actual.halves(actual_tie)))
+        return list(zip(["|answer| // 2", "(|answer| + 1) // 2"], exact.halves(exact_tie), [lower, upper]))
 
     def verify(self):
         for low, high in re.findall(r"(-?\d+) <= x <= (-?\d+)", self.text):
@@ -160,6 +190,8 @@ class Report:
             self.verify_test_cases(corner_inputs)
         else:
             assert self.low <= int(re.match(r"Rejected: at x = (-?\d+)", self.text)[1]) <= self.high
+            is_too_narrow = re.match(r"Rejected: at x = -?\d+, (the product|part of)", self.text) is not None
+            assert ("--product-words sets the product's width." in self.text) == is_too_narrow
 
     def verify_heading(self):
         assert self.text.splitlines()[:2] == [
@@ -175,11 +207,11 @@ class Report:
         if high - low < 1024:
             inputs = range(low, high + 1)
         else:
-            inputs = [low, high] + [rng.randint(low, high) for _ in range(100)]
+            inputs = side_ends(low, high) + [rng.randint(low, high) for _ in range(100)]
         for x in inputs:
             self.verify_input(x)
 
-        # The values only grow with n, so nothing overflows between the ends either.
+        # The values move one way with n, so nothing overflows between the ends either.
         for sign, least, most in sides(low, high):
             for _, exact, actual in self.lines_to_compare(sign):
                 assert exact.agrees(actual, least, most)
@@ -191,7 +223,9 @@ class Report:
             if overflows:
                 values = [
                     ("the product", self.value(self.product, int(x)), self.product_type),
+                    *(("part of the product", *rest) for name, *rest in overflows if name == "t"),
                     ("y", self.unrounded_y(int(x)), self.types["y"]),
+                    *(("part of y", *rest) for name, *rest in overflows if name == "y"),
                     ("the result", output, self.word),
                 ]
                 name, value, type_name = next(each for each in values if not fits(*each[1:]))
@@ -216,11 +250,13 @@ class Report:
     def verify_constants(self):
         """The recipe that's printed is the one that the user gave."""
         given = self.constants
-        assert self.product_type == f"u{given['product-words'] * int(self.word[1:])}"
+        assert self.product_type == f"{self.letter}{given['product-words'] * int(self.word[1:])}"
         slope = (given.get("whole", 0) << given["shift"]) + given["multiplier"]
         for sign, _, _ in sides(*limits(self.word)):
             addend = given.get("negative-addend", given["addend"]) if sign else given["addend"]
-            assert self.recipe_stairs(sign) == (Stairs(slope, addend, 2 ** given["shift"]), given.get("tie", 0))
+            operand = -N if sign and self.is_signed_product else N
+            y = (operand * slope + addend >> given["shift"]) + (1 if sign and self.has_sign_step else 0)
+            assert self.recipe_stairs(sign) == (y, given.get("tie", 0))
 
     def verify_error_bounds(self):
         """Returns the inputs at the corners."""
@@ -246,13 +282,19 @@ class Report:
         return corner_inputs
 
     def verify_size_bounds(self):
-        product = max(self.value(self.product, x) for x in (self.low, self.high))
-        y = max(self.unrounded_y(x) for x in (self.low, self.high))
-        assert fits(product, self.product_type) and fits(y, self.types["y"])
-        assert re.search(r"\nSize bounds\n(.*?)\n\n", self.text, re.S)[1].splitlines() == [
-            f"  {self.product} <= {product} < 2^{self.product_type[1:]}",
-            f"  y <= {y} < 2^{self.word[1:]}",
-        ]
+        inputs = range(self.low, self.high + 1) if self.high - self.low < 256 else side_ends(self.low, self.high)
+        expected = []
+        for name, values, type_name in [
+            (self.product, [self.value(self.product, x) for x in inputs], self.product_type),
+            ("y", [self.unrounded_y(x) for x in inputs], f"{self.letter}{self.word[1:]}"),
+        ]:
+            assert all(fits(value, type_name) for value in values)
+            bits = int(type_name[1:])
+            if self.is_signed_product:
+                expected.append(f"  -2^{bits - 1} <= {min(values)} <= {name} <= {max(values)} < 2^{bits - 1}")
+            else:
+                expected.append(f"  {name} <= {max(values)} < 2^{bits}")
+        assert re.search(r"\nSize bounds\n(.*?)\n\n", self.text, re.S)[1].splitlines() == expected
 
     def verify_test_cases(self, corner_inputs):
         cases = dict(map(int, row.split()) for row in self.text.split("Test cases\n")[1].splitlines()[1:])
@@ -263,19 +305,20 @@ class Report:
             self.verify_input(x)
 
 
-def find(rule, word):
+def find(rule, word, flags=""):
     least, most = limits(word)
     size = rng.choice([12, math.isqrt(most), most])
     fraction = Fraction(rng.randint(1, size), rng.randint(1, size))
     spare = math.ceil(fraction) * rng.choice([1, 1, math.isqrt(most)])
-    report = Report("find", fraction, rule, -(-least // spare), most // spare, word)
+    report = Report("find", fraction, rule, -(-least // spare), most // spare, word, flags=flags)
     assert report.is_accepted, report.text
     return report
 
 
-def find_in_part_of_word(rule, low, high):
+def find_in_part_of_word(rule, low, high, flags=""):
     """An even denominator gives ties, and the range needn't have zero or both signs."""
-    report = Report("find", Fraction(rng.choice([1, 7, 11]), rng.choice([6, 10, 12])), rule, low, high, "i32")
+    fraction = Fraction(rng.choice([1, 7, 11]), rng.choice([6, 10, 12]))
+    report = Report("find", fraction, rule, low, high, "i32", flags=flags)
     assert report.is_accepted, report.text
     return report
 
@@ -309,6 +352,26 @@ def check_every_step(word, product_words):
     return Report("check", whole + part, "half-even", low, high, word, constants)
 
 
+def check_signed_product(rule, word, product_words):
+    """Constants that fit the machine and are nearly right, on a range that runs up to an overflow or past it."""
+    bits = int(word[1:])
+    shift = rng.randrange(bits, 2 * bits + 1) if product_words == 3 else rng.randrange(2, bits - 1)
+    whole, part = rng.randrange(3), Fraction(rng.choice([1, 5]), rng.choice([6, 7, 8]))
+    addend = 2 ** (shift - 1) if rule.startswith("half") else rng.choice([0, 2**shift - 1])
+    constants = {
+        "multiplier": math.ceil(part * 2**shift),
+        "shift": shift,
+        "addend": addend,
+        "negative-addend": rng.choice([addend, 2**shift - 1 - addend]),
+        "whole": whole,
+        "tie": 2**shift // part.denominator if rule == "half-even" else 0,
+        "product-words": product_words,
+    }
+    low, high = (limit >> rng.randrange(bits) for limit in limits(word))
+    flags = rng.choice([SIGNED, SIGNED, f"{SIGNED} --sign-step"])
+    return Report("check", whole + part, rule, low, high, word, constants, flags)
+
+
 check_against_every_input(random.Random(2))
 WORDS = ["u8", "i10", "u32", "i64", "u64"]
 found = [find(rule, word) for rule in RULES for word in WORDS * 4 + ["i128", "i256", "i1024"]]
@@ -321,7 +384,19 @@ checked += [check_every_step(word, product_words) for product_words in (1, 2, 3)
 # At x = 255, this product is exactly 2^24.
 too_much = {"multiplier": 2**16 - 1, "shift": 16, "addend": 2**16 + 255, "product-words": 3}
 checked.append(Report("check", Fraction(1), "floor", 255, 255, "u8", too_much))
-for each in found + checked:
+
+SIGNED_WORDS = ["i8", "i10", "i32", "i64"]
+found_signed = [find(rule, word, SIGNED) for rule in RULES for word in SIGNED_WORDS * 3 + ["i128", "i1024"]]
+found_signed += [find_in_part_of_word(rule, low, high, SIGNED) for rule in RULES for low, high in PARTS]
+found_signed.append(Report("find", Fraction(13, 20), "half-even", -64, 63, "i7", flags=SIGNED))  # Three words, with ties.
+checked_signed = [check_signed_product(rule, word, n) for rule in RULES for word in SIGNED_WORDS for n in (1, 2, 3)]
+
+# At x = -43, these give the right answer, but 3x overflows on the way. Without an addend or a sign step, y does.
+for multiplier, whole, addend, flags in [(3, 0, 1, ""), (0, 3, 1, ""), (1, 2, 0, "--sign-step"), (0, 3, 0, "")]:
+    constants = {"multiplier": multiplier, "whole": whole, "addend": addend, "shift": 0, "product-words": 1}
+    checked_signed.append(Report("check", Fraction(299, 100), "ceiling", -43, -1, "i8", constants, f"{SIGNED} {flags}"))
+
+for each in found + checked + found_signed + checked_signed:
     try:
         each.verify()
     except Exception:
@@ -333,3 +408,7 @@ for step in [" t: ", "high: ", "= t & ", "| (low &", "if x < 0 else 0", "For n =
     assert any(step in each.text for each in found), step
 for verdict in ["Accepted", "the recipe gives", "the product is", "y is", "the result is", "overflows u24"]:
     assert any(verdict in each.text.splitlines()[0] for each in checked), verdict
+for step in [" t: ", "high: ", "= t & ", "| (low &", "+ (1 if x < 0 else 0)", "|answer| // 2"]:
+    assert any(step in each.text for each in found_signed), step
+for verdict in ["Accepted", "the recipe gives", ", the product is", "part of the product", ", y is", "part of y"]:
+    assert any(verdict in each.text.splitlines()[0] for each in checked_signed), verdict

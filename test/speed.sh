@@ -21,6 +21,9 @@ is_quick 1 "Answers fit as far as" find 10^39000/10^38999+7 --to 2^65535 --round
 # No width can do without a tie step here, and each is tried first.
 is_quick 0 "if rest <" find 17/14 --from -2^65534 --to 2^65534 --round half-even --word 65536
 
+is_quick 0 "if rest <" \
+  find 17/14 --from -2^65534 --to 2^65534 --round half-even --word 65536 --signed-product
+
 long_fraction=$(python3 -c 'print(f"{3**645}/{2 * 7**364}")')
 is_quick 0 "Just past that" \
   find "$long_fraction" --from -2^1021 --to 2^1021 --round half-even --word 1024

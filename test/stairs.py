@@ -31,6 +31,9 @@ class Stairs:
     def __sub__(self, other):
         return self + other * -1
 
+    def __neg__(self):
+        return Stairs(-self.slope, self.divisor - 1 - self.offset, self.divisor)
+
     def __floordiv__(self, divisor):
         return Stairs(self.slope, self.offset, self.divisor * divisor)
 
