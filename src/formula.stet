@@ -126,7 +126,21 @@ fn negative_offset(recipe: Recipe) -> Integer {
 }
 
 pub proof fn formula_gives_output(recipe: Recipe, x: Int) {
+  require recipe.tie.value() < power(2, recipe.shift)
   claim Formula.of_recipe(recipe, x < 0).at(max(x, -x)) == recipe.magnitude_at(x)
 
-  Formula.of_recipe(recipe, x < 0).line.gives_one_answer(max(x, -x), recipe.scaled_at(x))
+  line = Formula.of_recipe(recipe, x < 0).line
+  unit = power(2, recipe.shift)
+  rest = recipe.product_at(x).floor_mod(unit)
+  y = recipe.scaled_at(x)
+  if x < 0 and recipe.is_signed_product {
+    prove line.excess(-x, -y) == unit - 1 - rest + recipe.tie.value()
+
+    // So the line gives one more than -y just at a tie.
+    line.gives_one_answer(-x, if rest < recipe.tie.value() { 1 - y } else { -y })
+  } else {
+    prove line.excess(max(x, -x), y) == rest
+
+    line.gives_one_answer(max(x, -x), y)
+  }
 }

@@ -34,6 +34,24 @@ pub spec fn is_among(x: Int, numbers: [Integer]) -> Bool {
   any number in numbers { number.value() == x }
 }
 
+// The narrowest range that has all the numbers.
+pub fn around(numbers: [Integer]) -> Range {
+  require not numbers.is_empty()
+  claim every number in numbers { result.covers(number.value()) }
+  claim numbers.has(result.low) and numbers.has(result.high)
+
+  var range = Range { low: numbers[0], high: numbers[0] }
+  for at, number in numbers {
+    invariant every done in numbers[..at] { range.covers(done.value()) }
+    invariant numbers.has(range.low) and numbers.has(range.high)
+
+    if number.compare(range.low) < 0 { range.low = number }
+    if number.compare(range.high) > 0 { range.high = number }
+  }
+
+  range
+}
+
 // Sorts the numbers, and drops repeats.
 pub fn ascending(take numbers: List<Integer>) -> List<Integer> {
   claim every number: Integer { result.has(number) == (old numbers).has(number) }

@@ -219,8 +219,12 @@ pub fn Recipe.misfit(self) -> Misfit? {
   if not IntegerType { bits: @word.bits }.has(@whole) { return :whole }
   if @tie.compare(two_to(@shift)) >= 0 { return :tie }
   if not @tie.is_zero() and @shift > 2 * @word.bits { return :tie }
-
-  constants = [@multiplier, @whole, @addend, @negative_addend]
-  if not constants.all(constant => @type_of(:product).has(constant)) { return :signed_type }
+  if @is_signed_product and not @has_constants_in(@type_of(:product)) { return :signed_type }
   none
+}
+
+fn Recipe.has_constants_in(self, room: IntegerType) -> Bool {
+  claim result == room.holds(@largest_constant())
+
+  room.has(@multiplier) and room.has(@whole) and room.has(@addend) and room.has(@negative_addend)
 }

@@ -44,8 +44,12 @@ pub fn Accepted.extremes(self, value: Value) -> Range {
   claim if low <= high { @reaches(value, result.low) and @reaches(value, result.high) }
 
   values = @problem.range.ends_by_sign().map(x => @recipe.compute(value, x))
-  in_order = ranges.ascending(values)
-  Range { low: in_order[0], high: in_order[in_order.size - 1] }
+  extremes = ranges.around(values)
+  prove every x in low..=high { extremes.covers(@recipe.value_at(value, x)) } by {
+    ends_bound_value(@recipe, @problem.range, value, x)
+  }
+
+  extremes
 }
 
 // Whether some input in the range gives the value this size, which fits its type.
@@ -143,7 +147,7 @@ fn Accepted.checked(problem: Problem, recipe: Recipe, sections: [Section]) -> Ac
   prove every x in problem.range.low.value()..=problem.range.high.value() {
     is_right(recipe, problem.scaling, x)
   } by {
-    ends_decide_overflow(recipe, problem.range.low.value(), problem.range.high.value(), x)
+    ends_decide_overflow(recipe, problem.range, x)
     bounds_decide_answer(problem, recipe, error_bounds, x)
   }
 

@@ -122,6 +122,7 @@ proof fn product_step_is_right(recipe: Recipe, variables: Variables, x: Int) {
   )
 
   line = plain_line(recipe.type_of(:product))
+  big.power_of_two_is_monotonic(recipe.word.bits, line.target.bits)
   terms_give_product(
     recipe, recipe.multiplier, recipe.addend, recipe.negative_addend, variables, line, x,
   )
@@ -323,6 +324,7 @@ proof fn scaled_step_is_right(recipe: Recipe, variables: Variables, x: Int) {
   bits = recipe.word.bits
   line = Line { target: recipe.type_of(:scaled), arithmetic: recipe.type_of(:unstepped) }
   terms = times(recipe, recipe.whole)
+  big.power_of_two_is_monotonic(bits, 2 * bits - 1)
   times_multiplies(recipe, recipe.whole, variables, line, x)
   one_more_term(terms, quotient(recipe), variables, line.arithmetic)
   one_more_term(terms + [quotient(recipe)], :sign_step, variables, line.arithmetic)

@@ -1,18 +1,49 @@
 part of verdict
 
-// On either side of zero, a recipe's values grow with the input's magnitude.
-proof fn values_grow(recipe: Recipe, near: Int, far: Int) {
-  require 0 <= near <= far or far <= near < 0
-  claim recipe.product_at(near) <= recipe.product_at(far)
-  claim recipe.scaled_at(near) <= recipe.scaled_at(far)
-  claim recipe.magnitude_at(near) <= recipe.magnitude_at(far)
+// For inputs of one sign, a recipe's values rise with what's multiplied.
+proof fn values_rise(recipe: Recipe, lower: Int, upper: Int) {
+  require (lower < 0) == (upper < 0), recipe.operand_at(lower) <= recipe.operand_at(upper)
+  claim every value: Value {
+    value is :input | :output or recipe.value_at(value, lower) <= recipe.value_at(value, upper)
+  }
+
+  claim recipe.evened_at(lower) <= recipe.evened_at(upper)
+
+  mul_monotonic(recipe.operand_at(lower), recipe.operand_at(upper), recipe.multiplier.value())
+  mul_monotonic(recipe.operand_at(lower), recipe.operand_at(upper), recipe.whole.value())
 }
 
-proof fn ends_decide_overflow(recipe: Recipe, low: Int, high: Int, x: Int) {
-  require recipe.all_fit(low), recipe.all_fit(high), low <= x <= high
+// The first and last inputs in the range that have the sign of x.
+spec fn side_of(range: Range, x: Int) -> (Int, Int) {
+  low = range.low.value()
+  high = range.high.value()
+  if x < 0 { (low, min(high, -1)) } else { (max(low, 0), high) }
+}
+
+proof fn ends_bound_value(recipe: Recipe, range: Range, value: Value, x: Int) {
+  require range.covers(x)
+
+  spec first = recipe.value_at(value, side_of(range, x).0)
+  spec last = recipe.value_at(value, side_of(range, x).1)
+  claim min(first, last) <= recipe.value_at(value, x) <= max(first, last)
+
+  (low, high) = side_of(range, x)
+  if x < 0 and not recipe.is_signed_product {
+    values_rise(recipe, high, x)
+    values_rise(recipe, x, low)
+  } else {
+    values_rise(recipe, low, x)
+    values_rise(recipe, x, high)
+  }
+}
+
+proof fn ends_decide_overflow(recipe: Recipe, range: Range, x: Int) {
+  require range.covers(x), recipe.all_fit(side_of(range, x).0), recipe.all_fit(side_of(range, x).1)
   claim recipe.all_fit(x)
 
-  values_grow(recipe, x, if x < 0 { low } else { high })
+  prove every value: Value { recipe.fits(value, x) } by {
+    ends_bound_value(recipe, range, value, x)
+  }
 }
 
 proof fn tracks_cover(range: Range, has_ties: Bool, error_bounds: [ErrorBound], x: Int) {
