@@ -59,8 +59,6 @@ pub proof fn Formula.line_gives_share(self, share: Share, line: Line, n: Int) {
 
   y = @line.at(n)
   prove line.gives(n, share.part_of(@at(n))) by { cases y.floor_mod(2) == 0 }
-
-  line.gives_one_answer(n, share.part_of(@at(n)))
 }
 
 pub spec fn signed(is_negative: Bool, magnitude: Int) -> Int {

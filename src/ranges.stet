@@ -41,10 +41,7 @@ pub fn around(numbers: [Integer]) -> Range {
   claim numbers.has(result.low) and numbers.has(result.high)
 
   var range = Range { low: numbers[0], high: numbers[0] }
-  for at, number in numbers {
-    invariant every done in numbers[..at] { range.covers(done.value()) }
-    invariant numbers.has(range.low) and numbers.has(range.high)
-
+  for number in numbers {
     if number.compare(range.low) < 0 { range.low = number }
     if number.compare(range.high) > 0 { range.high = number }
   }

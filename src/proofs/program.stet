@@ -99,6 +99,8 @@ proof fn terms_give_product(
   )
 
   times_multiplies(recipe, multiplier, variables, line, x)
+
+  // Any addend comes next, as one constant or as a choice of two.
   one_more_term(times(recipe, multiplier), :constant(addend), variables, line.arithmetic)
   one_more_term(
     times(recipe, multiplier),
@@ -156,12 +158,6 @@ proof fn fits_one_more_word(recipe: Recipe, x: Int, bits: Size, factor: Int, add
   )
 
   big.exponents_add(2, recipe.word.bits, bits)
-  big.exponents_add(2, recipe.word.bits - 1, bits)
-}
-
-proof fn quotient_is_below(n: Int, divisor: Int, limit: Int) {
-  require divisor > 0
-  claim (n.floor_div(divisor) < limit) == (n < divisor * limit)
 }
 
 // A number fits in three words just if all but its lowest word fits in two.
@@ -172,10 +168,6 @@ proof fn upper_words_fit(recipe: Recipe, n: Int) {
 
   bits = recipe.word.bits
   big.exponents_add(2, bits, 2 * bits)
-  big.exponents_add(2, bits, 2 * bits - 1)
-  quotient_is_below(n, power(2, bits), power(2, 2 * bits))
-  quotient_is_below(n, power(2, bits), power(2, 2 * bits - 1))
-  quotient_is_below(n, power(2, bits), -power(2, 2 * bits - 1))
 }
 
 proof fn low_step_is_right(recipe: Recipe, variables: Variables, x: Int) {
@@ -222,7 +214,6 @@ proof fn high_step_is_right(recipe: Recipe, variables: Variables, x: Int) {
   negative_addend = high_words(recipe.negative_addend, bits)
   big.exponents_add(2, bits, bits)
   big.power_of_two_is_monotonic(bits, 2 * bits - 1)
-  quotient_is_below(recipe.multiplier.value(), base, base)
   upper_words_fit(recipe, recipe.addend.value())
   upper_words_fit(recipe, recipe.negative_addend.value())
   upper_words_fit(recipe, recipe.product_at(x))
@@ -258,17 +249,6 @@ proof fn product_steps_are_right(recipe: Recipe, variables: Variables, x: Int) {
     runs_two(low_step(recipe), high_step(recipe), variables)
   } else {
     product_step_is_right(recipe, variables, x)
-    runs_one(product_step(recipe), variables)
-  }
-}
-
-proof fn runs_one(step: Step, variables: Variables) {
-  claim if machine.after_step(step, variables) returns next {
-    machine.after_steps([step], variables) == next
-  }
-
-  claim if machine.after_step(step, variables) fails :overflow {
-    machine.after_steps([step], variables) fails :overflow
   }
 }
 
@@ -395,7 +375,6 @@ proof fn steps_follow_recipe(program: Program, recipe: Recipe, x: Int) {
     product_steps_are_right(recipe, with_operand, x)
     if machine.after_steps(product_steps(recipe), with_operand) returns with_product {
       scaled_step_is_right(recipe, with_product, x)
-      runs_one(scaled_step(recipe), with_product)
       if machine.after_step(scaled_step(recipe), with_product) returns with_scaled {
         tie_steps_are_right(recipe, with_scaled, x)
       }
