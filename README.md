@@ -57,11 +57,16 @@ It handles any fraction, negative inputs and seven rounding rules, which `--help
 
 The product may take one word, two (a widening multiplication) or three (a pair of them), and
 `--product-words` limits that. Within the limit, `find` prefers no tie step (the line that rounds y
-down to even), then a narrower product, then no whole part, then fewer addends, then a smaller shift.
-So the first of these gives a plain `x * 0x1d6667 >> 21` in two words, and the second a tie step:
+down to even), then a narrower product, no whole part, fewer addends, no sign step (see below), a
+smaller shift, and last the least multiplier, tie and addends. So the first of these gives a plain
+`x * 0x1d6667 >> 21` in two words, and the second a tie step:
 
     tmp/main find 441/480 --to 8300 --round floor --word 32
     tmp/main find 441/480 --to 8300 --round floor --word 32 --product-words 1
+
+`find` tries only no whole part and the fraction's own, so it can miss a one-word recipe that has
+another. It finds none for `999/1000 --from -128 --to 1 --round floor --word 8 --product-words 1`,
+though `check` accepts `--whole 1 --multiplier 0 --shift 1 --negative-addend 1 --tie 1`.
 
 ## Checking your own
 
@@ -85,11 +90,57 @@ constant in the general recipe:
     return -y if x < 0 else y
 
 The verdict is about that recipe, in which t and y are unsigned even if x is signed. It says nothing
-of code that shifts a negative product, or keeps the product in a signed type.
+of code that shifts a negative product, or keeps the product in a signed type. To check such code,
+use `--signed-product`, and `--sign-step` if it adds one for a negative x.
 
 The exit code is 0 for an accepted recipe, 1 for a rejected one or none, 2 for a mistake in the
 command line or a missing main.foreign, 3 if a recipe was neither proved nor disproved, and 101 if
 the report couldn't be written.
+
+## Multiplying signed inputs as they are
+
+With `--signed-product`, which implies `--signed`, both commands use this recipe. It doesn't take the
+magnitude of x, so it has no sign to restore:
+
+    t = x * multiplier + (negative-addend if x < 0 else addend)
+    y = x * whole + (t >> shift) + (1 if x < 0 else 0)
+    if t % 2^shift < tie: y -= y & 1
+    return y
+
+Shifts round toward minus infinity, and `%` is never negative. The last term of y is the sign step,
+which is optional. `check` includes it if you pass `--sign-step`, which needs `--signed-product`.
+
+    $ tmp/main find 1/1000 --from -2^63 --to 2^63-1 --round toward-zero --word 64 --signed-product
+    ...
+      def scale(x: i64) -> i64:
+          t: i128 = x * 0x20c49ba5e353f7cf
+          y: i64 = (t >> 71) + (1 if x < 0 else 0)
+          return y
+
+    $ tmp/main check 1/4 --from -2^31 --to 2^31-1 --round toward-zero --word 32 --signed-product \
+        --multiplier 1 --shift 2
+    Rejected: at x = -2147483647, the recipe gives -536870912, but the answer is -536870911.
+      Its widest exact range is 0 <= x <= 2147483647.
+      Just past that, at x = -1, the recipe gives -1, but the answer is 0.
+
+Every variable is signed, except for `rest` and its line. Constants are never negative, and have to
+fit the product's signed type as well as their usual limits.
+
+Each multiplication and sum, from left to right, has to fit the width of its line, even where the
+total would. A counterexample names the first of these that overflows: "the product", "part of the
+product" (x * multiplier), "y" (before the tie step) and "part of y" (its first value that doesn't
+fit). The size bounds are the least and greatest values of that product and that y anywhere in the
+range. The tie step may then lower y by one.
+
+The error bounds are still about magnitudes. Where n = -x, the recipe's inequality has
+`2^shift - 1 + tie - negative-addend` in place of the negative addend, less another 2^shift with a
+sign step. That's because:
+- t is `-(n * multiplier - negative-addend)`, so the addend is taken away from the magnitude.
+- Rounding t down rounds its magnitude up, which is the same as adding `2^shift - 1` and rounding down.
+- The tie step rounds y down to even, and so its magnitude up to even. That's the same as adding one
+  to the magnitude at a tie, and then rounding down to even. Adding `tie` carries that one at just
+  the inputs where `t % 2^shift < tie`.
+- The sign step takes one from the magnitude, which is 2^shift before the shift.
 
 ## How it works
 
@@ -108,13 +159,16 @@ five minutes.
 
 ## What's proved
 
-For both commands, and every fraction, range, rounding rule and word, whatever the Go code returns:
+For both commands, with `--signed-product` or without, and every fraction, range, rounding rule and
+word, whatever the Go code returns:
 - **An accepted recipe** is for the fraction, range, rule and word that were read from the command
-  line, within `--product-words`, and with `check` it has your constants. It gives the exactly
-  rounded answer for every input in the range, and none of x, t, y and the result overflows. No
-  other report has the exit code 0.
+  line, within `--product-words`, and has a signed product just if you asked for one. With `check`,
+  it has your constants and your choice of sign step. It gives the exactly rounded answer for every
+  input in the range, and none of x, t, y and the result overflows, nor any part of t or y. No other
+  report has the exit code 0.
 - **The recipe's lines,** including `low`, `high` and `rest`, give what the recipe does for every
-  input in the word, and overflow just where it does. No constant or shift is too wide for its line.
+  input in the word, and overflow just where it does, counting each multiplication and sum on the
+  way. No constant or shift is too wide for its line.
 - **A counterexample** really fails: either the value that it names overflows, or nothing does and
   the answer is wrong. The one that rejects your constants is in your range.
 - **Constants that are said not to fit the machine** really don't. Any others are rejected only with
@@ -125,7 +179,8 @@ For both commands, and every fraction, range, rounding rule and word, whatever t
 - **The error bounds** leave out no input: each has a section for its answer, or one for each half
   of it. A section's span is just the inputs of its sign, and its inequalities hold all along it.
   Its table has all the real corners, with the right numbers.
-- **The size bounds** are the largest values that the product and y take in the range, and they fit.
+- **The size bounds** are the least and greatest values that the product and y take in the range,
+  before any tie step, and they fit. The least are shown only for a signed product.
 - **The test cases** have the exactly rounded answers, and are in the range. They include both ends,
   every corner of every section, zero and the neighbors of all those, as far as the range has them.
 - **An answer that's said to overflow** is the answer at an end of your range, and does overflow.
@@ -145,7 +200,7 @@ or never ends, and would allow every recipe to be left undecided.
 ## What's only tested
 
 - **Turning a report into text:** its wording, putting each number in its place, and printing every
-  line and row. test/reports.py reads nearly 400 reports back, and works out their headings,
+  line and row. test/reports.py reads over 600 reports back, and works out their headings,
   sections, spans, corners, sizes, test cases and counterexamples again with Python's numbers. It
   decides each printed recipe and inequality over the whole of its range, by a method that uses no
   corners.
@@ -157,6 +212,8 @@ or never ends, and would allow every recipe to be left undecided.
 - **That `find` misses no recipe that it should prefer,** and so takes a tie step or a third word
   only when it has to. For words of up to 7 bits, it's compared at each `--product-words` with a
   search of every width, shift, whole part and multiplier, and each kind of two-word recipe has a
-  case. In 16-, 32- and 64-bit words, it's only compared with its own recipes for other words. It's
-  known to miss one kind of one-word recipe with a tie step, which NOTES.md describes.
-- **Which reason is given** for constants that don't fit the machine.
+  case. In 16-, 32- and 64-bit words, it's only compared with its own recipes for other words. With
+  `--signed-product`, its recipe is compared, constant for constant, with the first in a search of
+  every recipe that has no whole part or the fraction's own, for words of up to 7 bits.
+- **Which reason is given** for constants that don't fit the machine, which value is named when
+  several overflow, and when the hint about `--product-words` is shown.
