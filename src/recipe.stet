@@ -78,6 +78,8 @@ pub spec fn Recipe.unstepped_at(self, x: Int) -> Int {
 }
 
 pub spec fn Recipe.scaled_at(self, x: Int) -> Int {
+  claim @is_signed_product or result >= 0
+
   @unstepped_at(x) + if @has_sign_step and x < 0 { 1 } else { 0 }
 }
 
