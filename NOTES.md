@@ -1,12 +1,17 @@
 # Notes
 
 ## Open questions
-- With `--signed-product`, should y's size bounds also cover the tie step? They're for y before that
-  step, as they are without the option and as "y" is in a counterexample. So where the tie step
-  lowers the answer for the lowest input, that answer is one below the least y that's shown.
+- Should a bias give the report of the larger addends even where `b` overflows its word? It doesn't,
+  since that would break rule 2. `(x + 1) * 0xffffffff >> 32` is x for every 32-bit x if the 1 is
+  folded into the addend, but `b: u32 = x + 1` overflows at 2^32-1. So such a recipe is rejected if
+  my range has that input, and its widest exact range stops short of it. Code that widens x before
+  it adds can still be checked with the larger addend.
+- Should the size bounds have a line for `b`? They don't, as in the ticket's reports, though `b` is
+  proved to fit.
 
 ## Rules that must always hold
-1. An accepted recipe gives the exactly rounded answer for every input in my range.
+1. An accepted recipe, with a bias or without, gives the exactly rounded answer for every input in
+   my range.
 2. No value in an accepted recipe overflows, even part-way through a line, for any input in my range.
 3. Every counterexample really fails in the lines that I'm shown, and the one that rejects my
    constants is in my range.
@@ -15,6 +20,7 @@
 6. `find` gives me a tie step only if no exact recipe without one fits within my `--product-words`.
 7. The order of preference never costs me a recipe. If only one with a tie step is found within my
    `--product-words`, `find` gives me that.
+8. `--bias 0` changes no report.
 
 ## Other rules
 - A product may take one, two or three words, and `check` assumes one unless it's told otherwise.
@@ -22,18 +28,26 @@
 - `check` judges the recipe that it prints. That works on the magnitude of x in unsigned types, or
   with `--signed-product` on x itself in signed ones, apart from `rest` and its line.
 - `--sign-step` without `--signed-product` is a mistake in the command line.
+- Any `--bias` but 0 with `--signed-product` is a mistake in the command line. `find` doesn't take
+  the option, and never gives a recipe with a bias.
+- A bias B adds the line `b = x + B`, or `n + B`, in the word's unsigned type, even if the multiplier
+  is 0. Only the product multiplies `b`. The rest of the report is the one for addends that are larger
+  by B * multiplier, unless `b` overflows or those addends wouldn't fit the machine.
 - A range includes both ends. The input and the answer have the same type, which is signed if
   `--from` is negative, or `--signed` or `--signed-product` is given.
 - An overflow is a failure even if wrapping around would happen to give the right answer.
 - Each multiplication and sum, from left to right, has to fit the width of its line's widest variable.
 - A counterexample names the first of these that overflows: the product, part of the product
-  (x * multiplier), y before the tie step, part of y, and the result. Only in a one-bit word can a
-  signed product's tie step overflow, and that's named as the result. A rejection has the hint about
-  `--product-words` for all but y and the result.
+  (x * multiplier), y before the tie step, part of y, the result, and `b`. Only in a one-bit word can
+  a signed product's tie step overflow, and that's named as the result. A rejection has the hint
+  about `--product-words` for all but y, the result and `b`.
+- A rejection names `b` only if none of the inputs that were tried fails in another way.
 - Constants that don't fit the machine are rejected with the reason, and no counterexample. With
   `--signed-product`, the last such test is that the multiplier, whole part and addends fit the
-  product's signed type.
+  product's signed type. The limits apply to the constants as I gave them, and after all the others,
+  a bias has to fit in a word.
 - With `--signed-product`, the size bounds are the least and greatest values anywhere in the range.
+  y's are for y before the tie step.
 - Among the recipes that `--product-words` allows, `find` prefers no tie step, then a narrower
   product, no whole part, fewer addends, no sign step, a smaller shift, and last the least
   multiplier, tie and addends. So it takes three words only if no recipe that it should prefer fits
