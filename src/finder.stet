@@ -67,6 +67,8 @@ pub fn find(
       and accepted.recipe.product_words <= max_product_words
   }
 
+  claim if result is :found(accepted) { accepted.recipe.bias.is_zero() }
+
   claim if result is :answer_overflows(sample, last_fit) {
     shows_overflow(problem, word, sample, last_fit)
   }
@@ -117,6 +119,7 @@ pub fn find(
 
       if candidate.word != word or candidate.product_words != product_words { return :unproved }
       if candidate.is_signed_product != is_signed_product { return :unproved }
+      if not candidate.bias.is_zero() { return :unproved }
       if not allows_tie_step and not candidate.tie.is_zero() { return :unproved }
       :accepted(accepted) = verdict.judge(problem, candidate) else return :unproved
       return :found(accepted)

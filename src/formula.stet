@@ -102,11 +102,13 @@ pub proof fn formula_gives_answer(scaling: Scaling, is_negative: Bool, n: Int) {
   cases scaling.rounding
 }
 
+// A bias comes to a larger addend.
 pub fn Formula.of_recipe(recipe: Recipe, is_negative: Bool) -> Formula {
+  offset = if is_negative { negative_offset(recipe) } else { recipe.addend }
   Formula {
     line: Line {
       slope: recipe.whole.shl(recipe.shift).add(recipe.multiplier),
-      offset: if is_negative { negative_offset(recipe) } else { recipe.addend },
+      offset: offset.add(recipe.bias.mul(recipe.multiplier)),
       divisor: two_to(recipe.shift),
     },
     tie: recipe.tie,

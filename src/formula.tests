@@ -19,3 +19,15 @@ test "a recipe's whole part is folded into its slope" {
   recipe = Recipe { ..plain_recipe(8, 1, 11, 4), whole: number(2) }
   expect Formula.of_recipe(recipe, false).line == line_of(43, 0, 16)
 }
+
+test "a bias is folded into each sign's offset, and isn't multiplied by the whole part" {
+  recipe = Recipe {
+    ..plain_recipe(8, 1, 11, 4),
+    whole: number(2),
+    addend: number(1),
+    bias: number(3),
+  }
+
+  expect Formula.of_recipe(recipe, false).line == line_of(43, 34, 16)
+  expect Formula.of_recipe(recipe, true).line == line_of(43, 33, 16)
+}

@@ -128,6 +128,11 @@ test "a wrong candidate from Go isn't printed" {
   expect Stdout.out.starts_with("Undecided") and not Stdout.out.contains("204")
 }
 
+test "find gives no recipe with a bias, even if Go proposes a right one" {
+  Search.derive.answer_next(Recipe { ..plain_recipe(32, 1, 51, 9), bias: Integer.from_int(1) })
+  expect nodiv("find 1/10 --to 99 --round floor --word 32") == 3
+}
+
 test "a mistake on the command line is named" {
   (arguments, message) = each(
     ("1/3 --from 5 --to 4 --word 8", "--to is below --from"),

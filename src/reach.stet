@@ -126,14 +126,16 @@ fn values_to_watch(recipe: Recipe) -> List<Value> {
 // A line in the input's magnitude, which gives 0 wherever the value fits.
 fn overflow(recipe: Recipe, value: Value, is_negative: Bool) -> Line {
   nothing = Integer.from_int(0)
-  addend = if is_negative { recipe.negative_addend } else { recipe.addend }
+  from_bias = recipe.bias.mul(recipe.multiplier)
+  addend = from_bias.add(if is_negative { recipe.negative_addend } else { recipe.addend })
   sign_step = if is_negative and recipe.has_sign_step { two_to(recipe.shift) } else { nothing }
   rise = recipe.whole.shl(recipe.shift).add(recipe.multiplier)
 
   // The value is (operand * factor + offset) >> shift.
   (factor, offset, shift) = match value {
+    :biased => (Integer.from_int(1), recipe.bias, 0)
     :product => (recipe.multiplier, addend, 0)
-    :multiple => (recipe.multiplier, nothing, 0)
+    :multiple => (recipe.multiplier, from_bias, 0)
     :scaled => (rise, addend.add(sign_step), recipe.shift)
     :whole_term => (recipe.whole, nothing, 0)
     :unstepped => (rise, addend, recipe.shift)

@@ -1,12 +1,14 @@
 // A multiply-and-shift recipe, and what a machine does with it. For an input x, it works out:
 //
-//     product = |x| * multiplier + (negative_addend if x < 0 else addend)
+//     biased  = |x| + bias
+//     product = biased * multiplier + (negative_addend if x < 0 else addend)
 //     scaled  = |x| * whole + (product >> shift)
 //     output  = scaled with the sign of x
 //
 // If the bits that were shifted out are less than `tie`, scaled is first rounded down to even.
 //
-// A recipe with a signed product multiplies x itself, in signed types, and has no sign to restore:
+// A recipe with a signed product multiplies x itself, in signed types. It has no bias, and no sign
+// to restore:
 //
 //     product = x * multiplier + (negative_addend if x < 0 else addend)
 //     scaled  = x * whole + (product >> shift) + (1 if x < 0 else 0)
@@ -28,11 +30,17 @@ pub data Recipe {
   negative_addend: Natural,
   whole: Natural,
   tie: Natural,
+  bias: Natural = Integer.from_int(0),
   is_signed_product: Bool = false,
   has_sign_step: Bool = false,
-} where word.is_signed or not is_signed_product, is_signed_product or not has_sign_step
+}
+  where word.is_signed or not is_signed_product,
+    is_signed_product or not has_sign_step,
+    bias.is_zero() or not is_signed_product
 
 // A counterexample names the first of these that overflows. A wider product gives some more room.
+// b is last, so that a bias fails as the larger addends that it comes to do, wherever they
+// overflow.
 pub table Value | description: Str      | widens_with_product: Bool {
   input         | "the input"           | false
   product       | "the product"         | true
@@ -41,6 +49,7 @@ pub table Value | description: Str      | widens_with_product: Bool {
   whole_term    | "part of y"           | true
   unstepped     | "part of y"           | true
   output        | "the result"          | false
+  biased        | "b"                   | false
 }
 
 pub fn Recipe.type_of(self, value: Value) -> IntegerType {
@@ -48,17 +57,20 @@ pub fn Recipe.type_of(self, value: Value) -> IntegerType {
   match value {
     :input | :output => @word
     :product | :multiple => IntegerType { bits: @product_words * @word.bits, is_signed }
-    :scaled => IntegerType { bits: @word.bits, is_signed }
+    :biased | :scaled => IntegerType { bits: @word.bits, is_signed }
 
     // y's line is as wide as the variable that it shifts, which has two words at most.
     :whole_term | :unstepped => IntegerType { bits: min(@product_words, 2) * @word.bits, is_signed }
   }
 }
 
-// What's multiplied.
+// What the whole part multiplies.
 pub spec fn Recipe.operand_at(self, x: Int) -> Int {
   if x < 0 and not @is_signed_product { -x } else { x }
 }
+
+// What the multiplier multiplies.
+pub spec fn Recipe.biased_at(self, x: Int) -> Int { @operand_at(x) + @bias.value() }
 
 pub spec fn Recipe.addend_at(self, x: Int) -> Int {
   if x < 0 { @negative_addend.value() } else { @addend.value() }
@@ -67,7 +79,7 @@ pub spec fn Recipe.addend_at(self, x: Int) -> Int {
 pub spec fn Recipe.product_at(self, x: Int) -> Int {
   claim @is_signed_product or result >= 0
 
-  @operand_at(x) * @multiplier.value() + @addend_at(x)
+  @biased_at(x) * @multiplier.value() + @addend_at(x)
 }
 
 // y before the sign step.
@@ -98,8 +110,9 @@ pub spec fn Recipe.magnitude_at(self, x: Int) -> Int {
 pub spec fn Recipe.value_at(self, value: Value, x: Int) -> Int {
   match value {
     :input => x
+    :biased => @biased_at(x)
     :product => @product_at(x)
-    :multiple => @operand_at(x) * @multiplier.value()
+    :multiple => @biased_at(x) * @multiplier.value()
     :scaled => @scaled_at(x)
     :whole_term => @operand_at(x) * @whole.value()
     :unstepped => @unstepped_at(x)
@@ -112,7 +125,11 @@ pub spec fn Recipe.fits(self, value: Value, x: Int) -> Bool {
 }
 
 pub spec fn Recipe.all_fit(self, x: Int) -> Bool {
-  @fits(:input, x) and @product_fits(x) and @scaled_fits(x) and @fits(:output, x)
+  @fits(:input, x)
+    and @fits(:biased, x)
+    and @product_fits(x)
+    and @scaled_fits(x)
+    and @fits(:output, x)
 }
 
 pub spec fn Recipe.product_fits(self, x: Int) -> Bool { @fits(:product, x) and @fits(:multiple, x) }
@@ -127,8 +144,9 @@ pub fn Recipe.compute(self, value: Value, x: Integer) -> Integer {
 
   match value {
     :input => x
+    :biased => @biased(x)
     :product => @product(x)
-    :multiple => @operand(x).mul(@multiplier)
+    :multiple => @biased(x).mul(@multiplier)
     :scaled => @scaled(x)
     :whole_term => @operand(x).mul(@whole)
     :unstepped => @unstepped(x)
@@ -144,10 +162,16 @@ fn Recipe.operand(self, x: Integer) -> Integer {
   if @is_signed_product { x } else { x.abs() }
 }
 
+fn Recipe.biased(self, x: Integer) -> Integer {
+  claim result.value() == @biased_at(x.value())
+
+  @operand(x).add(@bias)
+}
+
 fn Recipe.product(self, x: Integer) -> Integer {
   claim result.value() == @product_at(x.value())
 
-  @operand(x).mul(@multiplier).add(if is_negative(x) { @negative_addend } else { @addend })
+  @biased(x).mul(@multiplier).add(if is_negative(x) { @negative_addend } else { @addend })
 }
 
 fn Recipe.unstepped(self, x: Integer) -> Integer {
@@ -191,6 +215,7 @@ pub table Misfit | message: Str {
   whole          | "the whole part has to fit in a word"
   tie            | "the tie threshold has to fit in the bits that are shifted out, which may be two words at most"
   signed_type    | "each constant has to fit in the product's signed type"
+  bias           | "the bias has to fit in a word"
 }
 
 pub spec fn Recipe.fits_machine(self) -> Bool {
@@ -203,6 +228,7 @@ pub spec fn Recipe.fits_machine(self) -> Bool {
     and @tie.value() < power(2, @shift)
     and (@tie.value() == 0 or @shift <= 2 * bits)
     and (not @is_signed_product or @largest_constant() < power(2, @product_words * bits - 1))
+    and @bias.value() < power(2, bits)
 }
 
 spec fn Recipe.largest_constant(self) -> Int {
@@ -222,6 +248,7 @@ pub fn Recipe.misfit(self) -> Misfit? {
   if @tie.compare(two_to(@shift)) >= 0 { return :tie }
   if not @tie.is_zero() and @shift > 2 * @word.bits { return :tie }
   if @is_signed_product and not @has_constants_in(@type_of(:product)) { return :signed_type }
+  if not IntegerType { bits: @word.bits }.has(@bias) { return :bias }
   none
 }
 

@@ -116,3 +116,35 @@ test "after the other limits, constants have to fit a signed product's type" {
   expect Recipe { ..signed_recipe(8, 3, 65535, 8), addend: number(1 << 23) }.misfit()
     == :signed_type
 }
+
+test "a bias is added to the magnitude before the multiplier, and the whole part doesn't see it" {
+  half_up = Recipe { ..plain_recipe(8, 1, 2, 2), bias: number(1) }
+  expect outputs(half_up, [-3, -2, -1, 0, 1, 2, 3]) == "-2 -1 -1 0 1 1 2"
+  expect outputs(Recipe { ..half_up, whole: number(10) }, [-1, 0, 1, 2]) == "-11 0 11 21"
+  expect outputs(Recipe { ..half_up, addend: number(2) }, [-2, -1, 0, 1, 2]) == "-1 -1 1 1 2"
+}
+
+test "b has to fit the word's unsigned type, however wide the product is" {
+  recipe = Recipe { ..plain_recipe(8, each(2, 3), each(0, 1), 8), bias: number(200) }
+  expect recipe.first_overflow(number(55)) is none
+  expect recipe.first_overflow(number(56)) == :biased
+
+  signed = Recipe { ..recipe, word: IntegerType { bits: 8, is_signed: true } }
+  expect signed.first_overflow(number(each(-55, 55))) is none
+  expect signed.first_overflow(number(each(-56, 56))) == :biased
+}
+
+test "b is named only if nothing else overflows" {
+  recipe = Recipe { ..plain_recipe(8, 1, 1, 0), bias: number(1) }
+  expect recipe.first_overflow(number(255)) == :product
+  expect Recipe { ..recipe, product_words: 2 }.first_overflow(number(255)) == :scaled
+}
+
+test "the limits are on the constants as they're given, and last a bias has to fit in a word" {
+  recipe = Recipe { ..plain_recipe(8, 1, 255, 4), addend: number(255), bias: number(255) }
+  expect recipe.misfit() is none
+
+  too_large = Recipe { ..recipe, bias: number(256) }
+  expect Recipe { ..too_large, product_words: each(1, 2) }.misfit() == :bias
+  expect Recipe { ..too_large, tie: number(16) }.misfit() == :tie
+}

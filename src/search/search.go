@@ -230,6 +230,7 @@ func (a attempt) solve() *Recipe {
 
 func (a attempt) recipe(groups []bounds, multiplier, threshold *big.Int) *Recipe {
 	return &Recipe{
+		Bias:            Zero,
 		Word:            a.request.Word,
 		ProductWords:    a.request.ProductWords,
 		Multiplier:      multiplier,
