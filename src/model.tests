@@ -38,7 +38,10 @@ pub fn run(recipe: Recipe, x: Int) -> Int? {
 
   bits = recipe.word.bits
   addend = small(if x < 0 { recipe.negative_addend } else { recipe.addend })
-  t = x.abs() * small(recipe.multiplier) + addend
+  b = x.abs() + small(recipe.bias)
+  if b >> bits != 0 { return none }
+
+  t = b * small(recipe.multiplier) + addend
   var y = x.abs() * small(recipe.whole) + (t >> recipe.shift)
   if t >> (bits * recipe.product_words) != 0 or y >> bits != 0 { return none }
   if (t & ((1 << recipe.shift) - 1)) < small(recipe.tie) { y -= y & 1 }

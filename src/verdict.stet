@@ -114,11 +114,17 @@ pub fn judge(problem: Problem, recipe: Recipe) -> Verdict {
   if recipe.misfit() is some(misfit) { return :misfit(misfit) }
 
   sections = problem.survey(bounds.has_ties(problem, recipe))
+
+  // An overflow of b is the last resort, since the larger addends that a bias comes to have none.
+  var last_resort: Counterexample? = none
   for x in problem.decisive_inputs(sections) {
     if problem.range.has(x) and Counterexample.at(x, problem.scaling, recipe) is some(found) {
-      return :refuted(found)
+      if found.overflow != :biased { return :refuted(found) }
+      if last_resort is none { last_resort = found }
     }
   }
+
+  if last_resort is some(found) { return :refuted(found) }
 
   accepted = Accepted.checked(problem, recipe, sections) else return :undecided
   :accepted(accepted)

@@ -105,6 +105,66 @@ test "a signed product isn't accepted if only part of a line overflows" {
     and found.overflow == :unstepped
 }
 
+test "the verdict on a bias is the one that trying every input gives, even if only b overflows" {
+  set_time_limit(120s)
+  rounding = each(Rounding.all)
+  var rng = random.new(8), accepted = 0, overflows = Set<Value>()
+  for _ in 0..3000 {
+    denominator = 2 + rng.below(12)
+    numerator = rng.below(2 * denominator)
+    word = IntegerType { bits: 1 + rng.below(6), is_signed: rng.below(2) == 0 }
+    recipe = Recipe {
+      ..near_miss(edit rng, numerator, denominator),
+      word,
+      product_words: 1 + rng.below(3),
+      bias: number(1 + rng.below(denominator)),
+    }
+
+    if recipe.misfit() is not none { continue }
+    low = model.small(word.range().low) + rng.below(1 << word.bits)
+    high = min(low + rng.below(1 << rng.below(7)), model.small(word.range().high))
+    problem = problem_of(numerator, denominator, rounding, low, high)
+    failures = model.failures(problem, recipe)
+    verdict = judge(problem, recipe)
+    if failures.is_empty() {
+      expect verdict is :accepted(_)
+      accepted += 1
+    } else {
+      expect verdict is :refuted(found) and failures.has(model.small(found.input))
+      if verdict is :refuted(refuted) and refuted.overflow is some(value) { overflows.add(value) }
+    }
+  }
+
+  expect accepted > 50 and overflows.has_all(Set.of([Value.biased, :product, :scaled]))
+}
+
+test "a bias isn't accepted where b overflows, though the larger addend is" {
+  recipe = plain_recipe(8, 2, 51, 9)
+  problem = problem_of(1, 10, :floor, 0, 255)
+  expect judge(problem, Recipe { ..recipe, addend: number(51) }) is :accepted(_)
+
+  biased = Recipe { ..recipe, bias: number(1) }
+  expect judge(problem_of(1, 10, :floor, 0, 254), biased) is :accepted(_)
+  expect judge(problem, biased) is :refuted(found)
+    and found.input == number(255)
+    and found.overflow == :biased
+}
+
+test "a wrong answer is a better counterexample than an overflow of b that comes before it" {
+  recipe = Recipe {
+    ..plain_recipe(8, 2, 1, 8),
+    word: IntegerType { bits: 8, is_signed: true },
+    bias: number(200),
+  }
+
+  expect judge(problem_of(1, 100, :toward_zero, -100, -99), recipe) is :refuted(first)
+    and first.input == number(-100)
+    and first.overflow == :biased
+  expect judge(problem_of(1, 100, :away_from_zero, -100, -1), recipe) is :refuted(found)
+    and found.input == number(-1)
+    and found.overflow is none
+}
+
 test "corners that hide a failure don't get a recipe accepted" {
   // These leave out 1029, which is the only input at which the recipe fails.
   Corners.locate.answer_next(Staircase {
