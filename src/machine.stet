@@ -14,6 +14,7 @@ pub spec data Variable { value: Int = 0, bits: Size = 0 }
 pub spec data Variables {
   x: Variable,
   n: Variable = Variable {},
+  b: Variable = Variable {},
   t: Variable = Variable {},
   low: Variable = Variable {},
   high: Variable = Variable {},
@@ -25,6 +26,7 @@ pub spec fn Variables.get(self, name: Name) -> Variable {
   match name {
     :x => @x
     :n => @n
+    :b => @b
     :t => @t
     :low => @low
     :high => @high
@@ -37,6 +39,7 @@ pub spec fn Variables.after_setting(self, name: Name, variable: Variable) -> Var
   match name {
     :x => Variables { ..self, x: variable }
     :n => Variables { ..self, n: variable }
+    :b => Variables { ..self, b: variable }
     :t => Variables { ..self, t: variable }
     :low => Variables { ..self, low: variable }
     :high => Variables { ..self, high: variable }

@@ -9,7 +9,7 @@ import ./words { IntegerType, Word }
 
 // The input is x. The other variables are unsigned, except that with a signed product only `rest`
 // is.
-pub type Name = x | n | t | low | high | y | rest
+pub type Name = x | n | b | t | low | high | y | rest
 
 pub type Term =
   | constant(Natural)
@@ -46,8 +46,7 @@ pub fn Program.of(recipe: Recipe) -> Program {
     follows(result, recipe, x)
   }
 
-  steps =
-    magnitude_steps(recipe) + product_steps(recipe) + [scaled_step(recipe)] + tie_steps(recipe)
+  steps = operand_steps(recipe) + product_steps(recipe) + [scaled_step(recipe)] + tie_steps(recipe)
   program = Program { word: recipe.word, steps, restores_sign: takes_magnitude(recipe) }
   prove every x in recipe.word.range().low.value()..=recipe.word.range().high.value() {
     follows(program, recipe, x)
@@ -62,9 +61,16 @@ fn takes_magnitude(recipe: Recipe) -> Bool {
   recipe.word.is_signed and not recipe.is_signed_product
 }
 
+fn operand_steps(recipe: Recipe) -> List<Step> { magnitude_steps(recipe) + bias_steps(recipe) }
+
 fn magnitude_steps(recipe: Recipe) -> List<Step> {
   if not takes_magnitude(recipe) { return [] }
   [:assign(:n, IntegerType { bits: recipe.word.bits }, [:magnitude])]
+}
+
+fn bias_steps(recipe: Recipe) -> List<Step> {
+  if recipe.bias.is_zero() { return [] }
+  [:assign(:b, recipe.type_of(:biased), [:variable(operand_name(recipe)), :constant(recipe.bias)])]
 }
 
 // No machine has a three-word product, so it's worked out in two parts of two words each.
@@ -116,7 +122,7 @@ fn high_words(constant: Natural, bits: Size) -> Natural {
 }
 
 fn scaled_step(recipe: Recipe) -> Step {
-  var terms = times(recipe, recipe.whole) + [quotient(recipe)]
+  var terms = times(operand_name(recipe), recipe.whole) + [quotient(recipe)]
   if recipe.has_sign_step { terms.push(:sign_step) }
   :assign(:y, recipe.type_of(:scaled), terms)
 }
@@ -145,14 +151,14 @@ fn rest_step(recipe: Recipe) -> Step {
   }
 }
 
-// The terms of operand * multiplier + addend that aren't zero.
+// The terms of (operand + bias) * multiplier + addend that aren't zero.
 fn product_terms(
   recipe: Recipe,
   multiplier: Natural,
   addend: Natural,
   negative_addend: Natural,
 ) -> List<Term> {
-  var terms = times(recipe, multiplier)
+  var terms = times(biased_name(recipe), multiplier)
   if recipe.word.is_signed and negative_addend != addend {
     terms.push(:by_sign(negative_addend, addend))
   } else if not addend.is_zero() {
@@ -162,16 +168,20 @@ fn product_terms(
   terms
 }
 
-fn times(recipe: Recipe, factor: Natural) -> List<Term> {
+fn times(name: Name, factor: Natural) -> List<Term> {
   match factor.to_int() {
     some(0) => []
-    some(1) => [:variable(operand_name(recipe))]
-    else => [:times(operand_name(recipe), factor)]
+    some(1) => [:variable(name)]
+    else => [:times(name, factor)]
   }
 }
 
 fn operand_name(recipe: Recipe) -> Name {
   if takes_magnitude(recipe) { :n } else { :x }
+}
+
+fn biased_name(recipe: Recipe) -> Name {
+  if recipe.bias.is_zero() { operand_name(recipe) } else { :b }
 }
 
 fn shifted(name: Name, shift: Size) -> Term {

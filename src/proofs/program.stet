@@ -73,7 +73,13 @@ proof fn times_multiplies(
   require has_operand(variables, recipe, x), suits(line, recipe), line.takes(factor)
 
   spec multiple = recipe.operand_at(x) * factor.value()
-  claim add_up(times(recipe, factor), variables, line, multiple, line.arithmetic.holds(multiple))
+  claim add_up(
+    times(operand_name(recipe), factor),
+    variables,
+    line,
+    multiple,
+    line.arithmetic.holds(multiple),
+  )
 }
 
 proof fn terms_give_product(
@@ -101,9 +107,14 @@ proof fn terms_give_product(
   times_multiplies(recipe, multiplier, variables, line, x)
 
   // Any addend comes next, as one constant or as a choice of two.
-  one_more_term(times(recipe, multiplier), :constant(addend), variables, line.arithmetic)
   one_more_term(
-    times(recipe, multiplier),
+    times(biased_name(recipe), multiplier),
+    :constant(addend),
+    variables,
+    line.arithmetic,
+  )
+  one_more_term(
+    times(biased_name(recipe), multiplier),
     :by_sign(negative_addend, addend),
     variables,
     line.arithmetic,
@@ -303,7 +314,7 @@ proof fn scaled_step_is_right(recipe: Recipe, variables: Variables, x: Int) {
 
   bits = recipe.word.bits
   line = Line { target: recipe.type_of(:scaled), arithmetic: recipe.type_of(:unstepped) }
-  terms = times(recipe, recipe.whole)
+  terms = times(operand_name(recipe), recipe.whole)
   big.power_of_two_is_monotonic(bits, 2 * bits - 1)
   times_multiplies(recipe, recipe.whole, variables, line, x)
   one_more_term(terms, quotient(recipe), variables, line.arithmetic)
