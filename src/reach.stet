@@ -119,6 +119,7 @@ fn first_failure(problem: Problem, recipe: Recipe, inputs: Range, toward: End) -
 
 // With unsigned values, a part overflows no sooner than its sum, and y no sooner than the output.
 fn values_to_watch(recipe: Recipe) -> List<Value> {
+  if not recipe.bias.is_zero() { return [:biased, :product, :output] }
   if not recipe.is_signed_product { return [:product, :output] }
   [:product, :multiple, :scaled, :whole_term, :unstepped, :output]
 }

@@ -140,3 +140,39 @@ test "the reach stops where only part of y, or the tie step, overflows" {
     and reach.failures[0].input == number(input)
     and reach.failures[0].overflow == value
 }
+
+test "with a bias, the reach ends at the first failures, even if only b overflows there" {
+  set_time_limit(120s)
+  rounding = each(Rounding.all)
+  var rng = random.new(9), overflows = Set<Value>()
+  for _ in 0..2500 {
+    word = IntegerType { bits: 1 + rng.below(6), is_signed: rng.below(2) == 0 }
+    denominator = 2 + rng.below(12)
+    numerator = rng.below(4 * denominator)
+    shift = rng.below(2 * word.bits)
+    multiplier = ((numerator % denominator) << shift) / denominator + rng.below(2)
+    recipe = Recipe {
+      ..plain_recipe(word.bits, 1 + rng.below(3), multiplier, shift),
+      word,
+      addend: number(rng.below(1 << shift) / denominator),
+      negative_addend: number(rng.below(1 << shift) / denominator),
+      whole: number(numerator / denominator),
+      tie: number(if rng.below(3) == 0 { rng.below(1 << shift) / denominator } else { 0 }),
+      bias: number(if rng.below(2) == 0 { 1 } else { 1 + rng.below(denominator) }),
+    }
+
+    if recipe.misfit() is not none { continue }
+    start = model.small(word.range().low) + rng.below(1 << word.bits)
+    problem = problem_of(numerator, denominator, rounding, start, start)
+    failures = model.failures(Problem { ..problem, range: word.range() }, recipe)
+    found = measure(problem, recipe)
+    expect (found is none) == failures.has(start)
+
+    reach = found else continue
+    nearest = [failures.filter(x => x < start).max(), failures.filter(x => x > start).min()]
+    expect reach.failures.map(failure => model.small(failure.input)) == nearest.filter_map(x => x)
+    overflows.extend(reach.failures.filter_map(failure => failure.overflow))
+  }
+
+  expect overflows.has_all(Set.of([Value.biased, :product, :scaled]))
+}
