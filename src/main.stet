@@ -34,7 +34,9 @@ data Find {
 
 data Check {
   multiplier: Constant,  // y = (|x| * M + A) >> S, and then takes the sign of x
-  shift: Shift,  // how many bits to shift out
+  shift: Shift,          // how many bits to shift out
+  // add B to |x|, in one word, and multiply that by M (default: 0; not with --signed-product)
+  bias: Constant?,
   addend: Constant?,  // added before the shift (default: 0)
   negative_addend: Constant?,  // the addend if x is negative (default: the same)
   whole: Constant?,  // add |x| * K to y
@@ -56,6 +58,7 @@ Find is cli.Cli { product_words as "--product-words N" }
 Check is cli.Cli {
   multiplier as "--multiplier M",
   shift as "--shift S",
+  bias as "--bias B",
   addend as "--addend A",
   negative_addend as "--negative-addend A",
   whole as "--whole K",
@@ -75,6 +78,7 @@ fn Check.recipe(self, word: Word, is_signed_product: Bool) -> Recipe {
     negative_addend: @negative_addend?.value else addend,
     whole: @whole?.value else zero,
     tie: @tie?.value else zero,
+    bias: @bias?.value else zero,
     is_signed_product,
     has_sign_step: @sign_step,
   }
@@ -101,6 +105,12 @@ fn Options.mistake(self) -> LogLine? {
   if not @word().has(range.high) { return "--to doesn't fit in {@word()}" }
   if @command is :check(_, given) and given.sign_step and not @signed_product {
     return "--sign-step needs --signed-product"
+  }
+
+  if @command is :check(_, Check { bias: some(bias), .. })
+      and @signed_product
+      and not bias.value.is_zero() {
+    return "--bias has to be 0 with --signed-product"
   }
 
   none
@@ -131,7 +141,7 @@ spec fn Options.names(self, word: Word) -> Bool {
 // Whether the recipe is for the user's machine and, with `check`, has the user's own constants.
 spec fn Options.allows(self, recipe: Recipe) -> Bool {
   @names(recipe.word) and recipe.is_signed_product == @signed_product and match @command {
-    :find(_, limits) => recipe.product_words <= limits.product_words.value
+    :find(_, limits) => recipe.product_words <= limits.product_words.value and recipe.bias.is_zero()
     :check(_, given) => recipe.product_words == given.product_words.value
       and recipe.multiplier == given.multiplier.value
       and recipe.shift == given.shift.value
@@ -139,6 +149,7 @@ spec fn Options.allows(self, recipe: Recipe) -> Bool {
       and recipe.negative_addend.value() == value_or(given.negative_addend, recipe.addend.value())
       and recipe.whole.value() == value_or(given.whole, 0)
       and recipe.tie.value() == value_or(given.tie, 0)
+      and recipe.bias.value() == value_or(given.bias, 0)
       and recipe.has_sign_step == given.sign_step
   }
 }

@@ -1,4 +1,5 @@
 // These tests run the real main, with the real Go code.
+import random
 import system { FakeEnv, FakeLog, FakeStdout }
 import ./corners/corners { Corners }
 import ./helpers { between, line_of, plain_recipe }
@@ -217,6 +218,7 @@ test "every option that takes a number takes it in the ways that --help lists" {
   command = each(
     "find 3/2",
     "check 3/2 --whole 1 --multiplier 2 --shift 2 --addend 3 --negative-addend 3 --tie 2",
+    "check 3/2 --whole 1 --multiplier 2 --shift 2 --bias 1 --addend 1 --tie 2",
   )
   arguments = "{command} --from 1 --to 80 --round half-even --word 16 --product-words 2"
   expect nodiv(arguments) == 0
@@ -295,4 +297,77 @@ test "with a signed product, find says as before why there's no recipe" {
   expect nodiv("find 1/10 --to 2^31-1 --round floor --word 32 --signed-product --product-words 1")
     == 1
   expect Stdout.out.starts_with("No recipe was found whose product fits in 32 bits.")
+}
+
+fn outcome(arguments: Str) -> (u8, Text) {
+  Stdout.out.clear()
+  code = nodiv(arguments)
+  (code, Stdout.out.utf8_lossy())
+}
+
+test "a bias with a signed product is a mistake, even if it's too large as well" {
+  problem = "1/10 --to 1000 --round half-away --word 32 --multiplier 205 --shift 11"
+  expect outcome("check {problem} --bias {each("5", "2^32")} --signed-product") == (2, "")
+  expect Log.lines.any(line => line.contains("--bias has to be 0 with --signed-product"))
+}
+
+test "a bias is never negative, and find takes none" {
+  command = each("{check_tenth} --bias -1", "find 1/10 --round floor --bias 0")
+  expect outcome("{command} --to 99 --word 32") == (2, "")
+  expect Log.lines.any(line => line.contains("--bias"))
+}
+
+test "a bias of 0 changes no report" {
+  range = each("--to 1028", "--to 1029", "--from -9 --to 9", "--to 99 --whole 2^32")
+  arguments = "{check_tenth} {range} --word 32 {each("", "--signed-product")}"
+  expect outcome("{arguments} --bias 0") == outcome(arguments)
+}
+
+test "an overflow of b is named, with no hint, and ends the widest range" {
+  constants = "--multiplier 2^32-1 --shift 32 --bias 1 --product-words 2"
+  expect nodiv("check 1/1 --to 2^32-1 --round floor --word 32 {constants}") == 1
+  expect Stdout.out.utf8_lossy().split_text("\n\n").list()[0] == """
+    Rejected: at x = 4294967295, b is 4294967296, which overflows u32.
+      Its widest exact range is 0 <= x <= 4294967294.
+      Just past that, at x = 4294967295, b is 4294967296, which overflows u32.
+    """
+}
+
+test "a bias that's too much for the product gets a counterexample, unlike such an addend" {
+  expect nodiv("{check_tenth} --to 9 --word 16 --bias 320") == 1
+  expect Stdout.out.starts_with("Rejected: at x = 0, the product is 65600, which overflows u16.")
+}
+
+fn without_recipe(report: Str) -> List<Text> {
+  report.split_text("\n\n").filter(part => not part.starts_with("Recipe")).map(part => "{part}")
+}
+
+test "a bias gives the report that larger addends do, apart from its lines, unless b overflows" {
+  set_time_limit(120s)
+  var rng = random.new(10), accepted = 0
+  for _ in 0..600 {
+    denominator = 2 + rng.below(12)
+    numerator = 1 + rng.below(2 * denominator)
+    product_words = 1 + rng.below(3)
+    shift = if product_words == 3 { 10 + rng.below(4) } else { 2 + rng.below(6) }
+    multiplier = ((numerator % denominator) << shift) / denominator + rng.below(2)
+    bias = 1 + rng.below(denominator / 2)
+    addend = rng.below(3)
+    negative_addend = rng.below(3)
+    rule = rng.choice(["ceiling", "away-from-zero", "half-away", "half-even"]) else panic("no rule")
+
+    // In a signed word, b has room for any of these biases.
+    common = "check {numerator}/{denominator} --from {-rng.below(9)} --to {rng.below(30)} --signed "
+      + "--round {rule} --word 10 --product-words {product_words} --multiplier {multiplier} "
+      + "--shift {shift} --whole {numerator / denominator} --tie {rng.below(2)}"
+    more = bias * multiplier
+    (code, biased) =
+      outcome("{common} --bias {bias} --addend {addend} --negative-addend {negative_addend}")
+    (expected_code, expected) =
+      outcome("{common} --addend {addend + more} --negative-addend {negative_addend + more}")
+    expect code == expected_code and without_recipe(biased) == without_recipe(expected)
+    if code == 0 { accepted += 1 }
+  }
+
+  expect accepted > 20
 }
