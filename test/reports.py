@@ -227,6 +227,7 @@ class Report:
                     ("y", self.unrounded_y(int(x)), self.types["y"]),
                     *(("part of y", *rest) for name, *rest in overflows if name == "y"),
                     ("the result", output, self.word),
+                    *(("b", *rest) for name, *rest in overflows if name == "b"),
                 ]
                 name, value, type_name = next(each for each in values if not fits(*each[1:]))
                 assert how == f"{name} is {value}, which overflows {type_name}"
@@ -252,8 +253,12 @@ class Report:
         given = self.constants
         assert self.product_type == f"{self.letter}{given['product-words'] * int(self.word[1:])}"
         slope = (given.get("whole", 0) << given["shift"]) + given["multiplier"]
+        bias = given.get("bias", 0)
+        assert self.types.get("b") == (f"u{self.word[1:]}" if bias else None)
+        assert not bias or self.value("b", 0) == bias
         for sign, _, _ in sides(*limits(self.word)):
             addend = given.get("negative-addend", given["addend"]) if sign else given["addend"]
+            addend += bias * given["multiplier"]
             operand = -N if sign and self.is_signed_product else N
             y = (operand * slope + addend >> given["shift"]) + (1 if sign and self.has_sign_step else 0)
             assert self.recipe_stairs(sign) == (y, given.get("tie", 0))
@@ -372,6 +377,25 @@ def check_signed_product(rule, word, product_words):
     return Report("check", whole + part, rule, low, high, word, constants, flags)
 
 
+def check_bias(rule, word, product_words):
+    """Rounds by adding first, with a multiplier that's rounded up, on a range that may reach an overflow."""
+    bits = int(word[1:])
+    divisor, whole = rng.choice([3, 6, 7, 10, 100]), rng.choice([0, 0, 1])
+    shift = {1: bits // 2, 2: bits + 1, 3: 2 * bits}[product_words]
+    constants = {
+        "multiplier": -(-(2**shift) // divisor),
+        "shift": shift,
+        "bias": divisor // 2 if rule.startswith("half") else divisor - 1,
+        "addend": 0,
+        "negative-addend": rng.randrange(2),
+        "whole": whole,
+        "tie": 2**shift // divisor if rule == "half-even" else 0,
+        "product-words": product_words,
+    }
+    low, high = (limit >> rng.choice([0, rng.randrange(bits)]) for limit in limits(word))
+    return Report("check", whole + Fraction(1, divisor), rule, low, high, word, constants)
+
+
 check_against_every_input(random.Random(2))
 WORDS = ["u8", "i10", "u32", "i64", "u64"]
 found = [find(rule, word) for rule in RULES for word in WORDS * 4 + ["i128", "i256", "i1024"]]
@@ -396,7 +420,15 @@ for multiplier, whole, addend, flags in [(3, 0, 1, ""), (0, 3, 1, ""), (1, 2, 0,
     constants = {"multiplier": multiplier, "whole": whole, "addend": addend, "shift": 0, "product-words": 1}
     checked_signed.append(Report("check", Fraction(299, 100), "ceiling", -43, -1, "i8", constants, f"{SIGNED} {flags}"))
 
-for each in found + checked + found_signed + checked_signed:
+ADDING_RULES = ["ceiling", "away-from-zero", "half-away", "half-even"]
+checked_bias = [check_bias(rule, word, n) for rule in ADDING_RULES for word in WORDS * 2 for n in (1, 2, 3)]
+
+# In a signed word, only a bias of half the word or more overflows b. This one does past 55 either way.
+for low, high in [(-55, 55), (-56, 0), (0, 56)]:
+    constants = {"multiplier": 1, "shift": 9, "bias": 200, "addend": 0, "product-words": 2}
+    checked_bias.append(Report("check", Fraction(1, 1000), "toward-zero", low, high, "i8", constants))
+
+for each in found + checked + found_signed + checked_signed + checked_bias:
     try:
         each.verify()
     except Exception:
@@ -412,3 +444,5 @@ for step in [" t: ", "high: ", "= t & ", "| (low &", "+ (1 if x < 0 else 0)", "|
     assert any(step in each.text for each in found_signed), step
 for verdict in ["Accepted", "the recipe gives", ", the product is", "part of the product", ", y is", "part of y"]:
     assert any(verdict in each.text.splitlines()[0] for each in checked_signed), verdict
+for verdict in ["Accepted", "the recipe gives", "the product is", "y is", "b is"]:
+    assert any(verdict in each.text.splitlines()[0] for each in checked_bias), verdict

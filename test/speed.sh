@@ -24,6 +24,9 @@ is_quick 0 "if rest <" find 17/14 --from -2^65534 --to 2^65534 --round half-even
 is_quick 0 "if rest <" \
   find 17/14 --from -2^65534 --to 2^65534 --round half-even --word 65536 --signed-product
 
+is_quick 0 ", b is " check 1/2 --to 2^65535 --round ceiling --word 65536 \
+  --multiplier 2^65534 --shift 65535 --bias 1 --product-words 2
+
 long_fraction=$(python3 -c 'print(f"{3**645}/{2 * 7**364}")')
 is_quick 0 "Just past that" \
   find "$long_fraction" --from -2^1021 --to 2^1021 --round half-even --word 1024
