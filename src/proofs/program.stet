@@ -8,6 +8,14 @@ spec fn has_operand(variables: Variables, recipe: Recipe, x: Int) -> Bool {
     and variables.get(operand_name(recipe)) == Variable { value: recipe.operand_at(x), bits }
 }
 
+// Whether there's what the multiplier multiplies too, which is the same unless there's a bias.
+spec fn has_operands(variables: Variables, recipe: Recipe, x: Int) -> Bool {
+  biased = Variable { value: recipe.biased_at(x), bits: recipe.word.bits }
+  has_operand(variables, recipe, x)
+    and recipe.fits(:biased, x)
+    and variables.get(biased_name(recipe)) == biased
+}
+
 spec fn has_product(variables: Variables, recipe: Recipe, x: Int) -> Bool {
   bits = recipe.word.bits
   product = recipe.product_at(x)
@@ -63,23 +71,12 @@ spec fn suits(line: Line, recipe: Recipe) -> Bool {
   line.arithmetic.is_signed == recipe.is_signed_product and line.arithmetic.bits >= recipe.word.bits
 }
 
-proof fn times_multiplies(
-  recipe: Recipe,
-  factor: Natural,
-  variables: Variables,
-  line: Line,
-  x: Int,
-) {
-  require has_operand(variables, recipe, x), suits(line, recipe), line.takes(factor)
+proof fn times_multiplies(name: Name, factor: Natural, variables: Variables, line: Line) {
+  require line.reads(variables.get(name)), variables.get(name).bits <= line.arithmetic.bits
+  require line.takes(factor)
 
-  spec multiple = recipe.operand_at(x) * factor.value()
-  claim add_up(
-    times(operand_name(recipe), factor),
-    variables,
-    line,
-    multiple,
-    line.arithmetic.holds(multiple),
-  )
+  spec multiple = variables.get(name).value * factor.value()
+  claim add_up(times(name, factor), variables, line, multiple, line.arithmetic.holds(multiple))
 }
 
 proof fn terms_give_product(
@@ -91,10 +88,10 @@ proof fn terms_give_product(
   line: Line,
   x: Int,
 ) {
-  require has_operand(variables, recipe, x), suits(line, recipe)
+  require has_operands(variables, recipe, x), suits(line, recipe)
   require line.takes(multiplier), line.takes(addend), line.takes(negative_addend)
 
-  spec multiple = recipe.operand_at(x) * multiplier.value()
+  spec multiple = recipe.biased_at(x) * multiplier.value()
   spec product = multiple + (if x < 0 { negative_addend } else { addend }).value()
   claim add_up(
     product_terms(recipe, multiplier, addend, negative_addend),
@@ -104,7 +101,7 @@ proof fn terms_give_product(
     line.arithmetic.holds(multiple) and line.arithmetic.holds(product),
   )
 
-  times_multiplies(recipe, multiplier, variables, line, x)
+  times_multiplies(biased_name(recipe), multiplier, variables, line)
 
   // Any addend comes next, as one constant or as a choice of two.
   one_more_term(
@@ -125,7 +122,7 @@ proof fn terms_give_product(
 spec fn plain_line(target: IntegerType) -> Line { Line { target, arithmetic: target } }
 
 proof fn product_step_is_right(recipe: Recipe, variables: Variables, x: Int) {
-  require recipe.fits_machine(), recipe.product_words < 3, has_operand(variables, recipe, x)
+  require recipe.fits_machine(), recipe.product_words < 3, has_operands(variables, recipe, x)
   claim assigns(
     product_step(recipe),
     variables,
@@ -144,7 +141,7 @@ proof fn product_step_is_right(recipe: Recipe, variables: Variables, x: Int) {
 // The product with just the lowest word of each constant.
 spec fn low_part(recipe: Recipe, x: Int) -> Int {
   base = power(2, recipe.word.bits)
-  recipe.operand_at(x) * (recipe.multiplier.value() % base) + recipe.addend_at(x) % base
+  recipe.biased_at(x) * (recipe.multiplier.value() % base) + recipe.addend_at(x) % base
 }
 
 // The low part holds the product's lowest word, and the high part the rest.
@@ -162,10 +159,10 @@ proof fn product_splits(base: Int, n: Int, multiplier: Int, addend: Int) {
 
 // An operand times some words, plus as many, fits in one more word.
 proof fn fits_one_more_word(recipe: Recipe, x: Int, bits: Size, factor: Int, addend: Int) {
-  require recipe.word.holds(x), bits <= 2 * recipe.word.bits
+  require recipe.fits(:biased, x), bits <= 2 * recipe.word.bits
   require 0 <= factor < power(2, bits), 0 <= addend < power(2, bits)
   claim IntegerType { bits: recipe.word.bits + bits, is_signed: recipe.is_signed_product }.holds(
-    recipe.operand_at(x) * factor + addend
+    recipe.biased_at(x) * factor + addend
   )
 
   big.exponents_add(2, recipe.word.bits, bits)
@@ -182,7 +179,7 @@ proof fn upper_words_fit(recipe: Recipe, n: Int) {
 }
 
 proof fn low_step_is_right(recipe: Recipe, variables: Variables, x: Int) {
-  require has_operand(variables, recipe, x)
+  require has_operands(variables, recipe, x)
 
   spec low = Variable { value: low_part(recipe, x), bits: 2 * recipe.word.bits }
   claim assigns(low_step(recipe), variables, :low, low, true)
@@ -205,7 +202,7 @@ proof fn low_step_is_right(recipe: Recipe, variables: Variables, x: Int) {
 }
 
 proof fn high_step_is_right(recipe: Recipe, variables: Variables, x: Int) {
-  require recipe.fits_machine(), recipe.product_words == 3, has_operand(variables, recipe, x)
+  require recipe.fits_machine(), recipe.product_words == 3, has_operands(variables, recipe, x)
   require variables.low == Variable { value: low_part(recipe, x), bits: 2 * recipe.word.bits }
   require double_word(recipe).holds(variables.low.value)
 
@@ -234,14 +231,14 @@ proof fn high_step_is_right(recipe: Recipe, variables: Variables, x: Int) {
   terms_give_product(recipe, multiplier, addend, negative_addend, variables, line, x)
   terms = product_terms(recipe, multiplier, addend, negative_addend)
   one_more_term(terms, shifted(:low, bits), variables, line.arithmetic)
-  product_splits(base, recipe.operand_at(x), recipe.multiplier.value(), recipe.addend_at(x))
+  product_splits(base, recipe.biased_at(x), recipe.multiplier.value(), recipe.addend_at(x))
 }
 
 proof fn product_steps_are_right(recipe: Recipe, variables: Variables, x: Int) {
-  require recipe.fits_machine(), has_operand(variables, recipe, x)
+  require recipe.fits_machine(), has_operands(variables, recipe, x)
   claim if recipe.product_fits(x) {
     machine.after_steps(product_steps(recipe), variables) returns next
-      and has_operand(next, recipe, x)
+      and has_operands(next, recipe, x)
       and has_product(next, recipe, x)
   } else {
     machine.after_steps(product_steps(recipe), variables) fails :overflow
@@ -250,7 +247,7 @@ proof fn product_steps_are_right(recipe: Recipe, variables: Variables, x: Int) {
   if recipe.product_words == 3 {
     bits = recipe.word.bits
     base = power(2, bits)
-    product_splits(base, recipe.operand_at(x), recipe.multiplier.value(), recipe.addend_at(x))
+    product_splits(base, recipe.biased_at(x), recipe.multiplier.value(), recipe.addend_at(x))
     low_step_is_right(recipe, variables, x)
     high_step_is_right(
       recipe,
@@ -303,7 +300,7 @@ proof fn division_splits(n: Int, base: Int, upper: Int) {
 
 proof fn scaled_step_is_right(recipe: Recipe, variables: Variables, x: Int) {
   require recipe.fits_machine(), recipe.product_fits(x)
-  require has_operand(variables, recipe, x), has_product(variables, recipe, x)
+  require has_operands(variables, recipe, x), has_product(variables, recipe, x)
   claim assigns(
     scaled_step(recipe),
     variables,
@@ -316,7 +313,7 @@ proof fn scaled_step_is_right(recipe: Recipe, variables: Variables, x: Int) {
   line = Line { target: recipe.type_of(:scaled), arithmetic: recipe.type_of(:unstepped) }
   terms = times(operand_name(recipe), recipe.whole)
   big.power_of_two_is_monotonic(bits, 2 * bits - 1)
-  times_multiplies(recipe, recipe.whole, variables, line, x)
+  times_multiplies(operand_name(recipe), recipe.whole, variables, line)
   one_more_term(terms, quotient(recipe), variables, line.arithmetic)
   one_more_term(terms + [quotient(recipe)], :sign_step, variables, line.arithmetic)
   if recipe.product_words == 3 {
@@ -369,22 +366,56 @@ proof fn magnitude_steps_are_right(recipe: Recipe, x: Int) {
     and has_operand(next, recipe, x)
 }
 
+proof fn bias_steps_are_right(recipe: Recipe, variables: Variables, x: Int) {
+  require recipe.fits_machine(), has_operand(variables, recipe, x)
+  claim if recipe.fits(:biased, x) {
+    machine.after_steps(bias_steps(recipe), variables) returns next
+      and has_operands(next, recipe, x)
+  } else {
+    machine.after_steps(bias_steps(recipe), variables) fails :overflow
+  }
+
+  one_more_term(
+    [:variable(operand_name(recipe))],
+    :constant(recipe.bias),
+    variables,
+    recipe.type_of(:biased),
+  )
+}
+
+proof fn operand_steps_are_right(recipe: Recipe, x: Int) {
+  require recipe.fits_machine(), recipe.word.holds(x)
+
+  spec start = at_start(recipe.word, x)
+  claim if recipe.fits(:biased, x) {
+    machine.after_steps(operand_steps(recipe), start) returns next and has_operands(next, recipe, x)
+  } else {
+    machine.after_steps(operand_steps(recipe), start) fails :overflow
+  }
+
+  runs_in_turn(magnitude_steps(recipe), bias_steps(recipe), start)
+  magnitude_steps_are_right(recipe, x)
+  if machine.after_steps(magnitude_steps(recipe), start) returns with_operand {
+    bias_steps_are_right(recipe, with_operand, x)
+  }
+}
+
 proof fn steps_follow_recipe(program: Program, recipe: Recipe, x: Int) {
   require recipe.fits_machine(), recipe.word.holds(x)
   require program.word == recipe.word, program.restores_sign == takes_magnitude(recipe)
   require program.steps
-    == magnitude_steps(recipe) + product_steps(recipe) + [scaled_step(recipe)] + tie_steps(recipe)
+    == operand_steps(recipe) + product_steps(recipe) + [scaled_step(recipe)] + tie_steps(recipe)
   claim follows(program, recipe, x)
 
   start = at_start(recipe.word, x)
-  first = magnitude_steps(recipe)
+  first = operand_steps(recipe)
   runs_in_turn(first, product_steps(recipe), start)
   runs_in_turn(first + product_steps(recipe), [scaled_step(recipe)], start)
   runs_in_turn(first + product_steps(recipe) + [scaled_step(recipe)], tie_steps(recipe), start)
-  magnitude_steps_are_right(recipe, x)
-  if machine.after_steps(first, start) returns with_operand {
-    product_steps_are_right(recipe, with_operand, x)
-    if machine.after_steps(product_steps(recipe), with_operand) returns with_product {
+  operand_steps_are_right(recipe, x)
+  if machine.after_steps(first, start) returns with_operands {
+    product_steps_are_right(recipe, with_operands, x)
+    if machine.after_steps(product_steps(recipe), with_operands) returns with_product {
       scaled_step_is_right(recipe, with_product, x)
       if machine.after_step(scaled_step(recipe), with_product) returns with_scaled {
         tie_steps_are_right(recipe, with_scaled, x)
