@@ -393,7 +393,6 @@ proof fn operand_steps_are_right(recipe: Recipe, x: Int) {
     machine.after_steps(operand_steps(recipe), start) fails :overflow
   }
 
-  runs_in_turn(magnitude_steps(recipe), bias_steps(recipe), start)
   magnitude_steps_are_right(recipe, x)
   if machine.after_steps(magnitude_steps(recipe), start) returns with_operand {
     bias_steps_are_right(recipe, with_operand, x)

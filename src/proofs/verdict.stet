@@ -9,6 +9,7 @@ proof fn values_rise(recipe: Recipe, lower: Int, upper: Int) {
 
   claim recipe.evened_at(lower) <= recipe.evened_at(upper)
 
+  // Neither the multiplier nor the whole part is negative.
   mul_monotonic(recipe.biased_at(lower), recipe.biased_at(upper), recipe.multiplier.value())
   mul_monotonic(recipe.operand_at(lower), recipe.operand_at(upper), recipe.whole.value())
 }
