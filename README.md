@@ -84,18 +84,53 @@ though `check` accepts `--whole 1 --multiplier 0 --shift 1 --negative-addend 1 -
 `check` takes the product to be one word unless you pass `--product-words`. It has an option for each
 constant in the general recipe:
 
-    t = |x| * multiplier + (negative-addend if x < 0 else addend)
+    b = |x| + bias
+    t = b * multiplier + (negative-addend if x < 0 else addend)
     y = |x| * whole + (t >> shift)
     if t % 2^shift < tie: y -= y & 1
     return -y if x < 0 else y
 
-The verdict is about that recipe, in which t and y are unsigned even if x is signed. It says nothing
-of code that shifts a negative product, or keeps the product in a signed type. To check such code,
-use `--signed-product`, and `--sign-step` if it adds one for a negative x.
+The verdict is about that recipe, in which b, t and y are unsigned even if x is signed. It says
+nothing of code that shifts a negative product, or keeps the product in a signed type. To check such
+code, use `--signed-product`, and `--sign-step` if it adds one for a negative x.
 
 The exit code is 0 for an accepted recipe, 1 for a rejected one or none, 2 for a mistake in the
 command line or a missing main.foreign, 3 if a recipe was neither proved nor disproved, and 101 if
 the report couldn't be written.
+
+## Checking code that adds before it multiplies
+
+For code such as `((x + 127) * 0x8081) >> 23`, pass what's added first as `--bias`:
+
+    $ tmp/main check 1/255 --to 65025 --round half-away --word 32 --multiplier 0x8081 --shift 23 \
+        --bias 127
+    ...
+      def scale(x: u32) -> u32:
+          b: u32 = x + 127
+          t: u32 = b * 32897
+          y: u32 = t >> 23
+          return y
+
+The bias is 0 by default, and then there's no line for `b`. It's never negative, and has to fit in a
+word. In a signed word it's added to `n`, the magnitude of x. Any addends are still added after the
+multiplication, and the whole part still multiplies x or `n`. `find` doesn't take the option, and
+with `--signed-product` it has to be 0.
+
+A bias comes to adding `bias * multiplier` to both addends. Apart from the recipe's lines, the report
+is the one for those larger addends, with two exceptions:
+- **`b` has to fit the word's unsigned type,** whatever `--product-words` is. An input at which it
+  doesn't is a failure, and the widest exact range stops short of it. If your code widens x before it
+  adds, pass the larger addends instead.
+- **The limits on constants are for those that you gave.** So a bias that's too much for the product
+  gets a counterexample, where the larger addend would be said not to fit.
+
+For example:
+
+    $ tmp/main check 1/10 --to 255 --round floor --word 8 --multiplier 51 --shift 9 --bias 1 \
+        --product-words 2
+    Rejected: at x = 255, b is 256, which overflows u8.
+      Its widest exact range is 0 <= x <= 254.
+      Just past that, at x = 255, b is 256, which overflows u8.
 
 ## Multiplying signed inputs as they are
 
@@ -163,12 +198,12 @@ For both commands, with `--signed-product` or without, and every fraction, range
 word, whatever the Go code returns:
 - **An accepted recipe** is for the fraction, range, rule and word that were read from the command
   line, within `--product-words`, and has a signed product just if you asked for one. With `check`,
-  it has your constants and your choice of sign step. It gives the exactly rounded answer for every
-  input in the range, and none of x, t, y and the result overflows, nor any part of t or y. No other
-  report has the exit code 0.
-- **The recipe's lines,** including `low`, `high` and `rest`, give what the recipe does for every
-  input in the word, and overflow just where it does, counting each multiplication and sum on the
-  way. No constant or shift is too wide for its line.
+  it has your constants, including any bias, and your choice of sign step. With `find`, it has no
+  bias. It gives the exactly rounded answer for every input in the range, and none of x, b, t, y and
+  the result overflows, nor any part of t or y. No other report has the exit code 0.
+- **The recipe's lines,** including `b`, `low`, `high` and `rest`, give what the recipe does for
+  every input in the word, and overflow just where it does, counting each multiplication and sum on
+  the way. No constant or shift is too wide for its line.
 - **A counterexample** really fails: either the value that it names overflows, or nothing does and
   the answer is wrong. The one that rejects your constants is in your range.
 - **Constants that are said not to fit the machine** really don't. Any others are rejected only with
@@ -215,5 +250,6 @@ or never ends, and would allow every recipe to be left undecided.
   case. In 16-, 32- and 64-bit words, it's only compared with its own recipes for other words. With
   `--signed-product`, its recipe is compared, constant for constant, with the first in a search of
   every recipe that has no whole part or the fraction's own, for words of up to 7 bits.
+- **That a bias gives the report of the larger addends,** and that `--bias 0` changes no report.
 - **Which reason is given** for constants that don't fit the machine, which value is named when
   several overflow, and when the hint about `--product-words` is shown.
