@@ -94,6 +94,15 @@ The verdict is about that recipe, in which b, t and y are unsigned even if x is 
 nothing of code that shifts a negative product, or keeps the product in a signed type. To check such
 code, use `--signed-product`, and `--sign-step` if it adds one for a negative x.
 
+Constants that break one of these limits are rejected with no counterexample, even if they'd give
+the right answers:
+- The shift is less than the product's width, and at least a word for a three-word product.
+- The multiplier fits in a word, or in two for a three-word product. So a 33-bit multiplier needs
+  `--product-words 3` with `--word 32`.
+- Each addend fits in the product, and the whole part and the bias each fit in a word.
+- The tie is less than 2^shift, and is 0 if the shift is more than two words.
+- With `--signed-product`, the multiplier, whole part and addends fit the product's signed type.
+
 The exit code is 0 for an accepted recipe, 1 for a rejected one or none, 2 for a mistake in the
 command line or a missing main.foreign, 3 if a recipe was neither proved nor disproved, and 101 if
 the report couldn't be written.
@@ -194,43 +203,47 @@ five minutes.
 
 ## What's proved
 
-For both commands, with `--signed-product` or without, and every fraction, range, rounding rule and
-word, whatever the Go code returns:
-- **An accepted recipe** is for the fraction, range, rule and word that were read from the command
-  line, within `--product-words`, and has a signed product just if you asked for one. With `check`,
-  it has your constants, including any bias, and your choice of sign step. With `find`, it has no
-  bias. It gives the exactly rounded answer for every input in the range, and none of x, b, t, y and
-  the result overflows, nor any part of t or y. No other report has the exit code 0.
-- **The recipe's lines,** including `b`, `low`, `high` and `rest`, give what the recipe does for
-  every input in the word, and overflow just where it does, counting each multiplication and sum on
-  the way. No constant or shift is too wide for its line.
+Go's code isn't proved, so its constants and corners are checked on every run. If that check fails,
+the report says "Undecided", or leaves out the widest range. With those checks, the following is
+proved for both commands, with `--signed-product` or without, and for every fraction, range, rounding
+rule and word:
+- **An accepted recipe** gives the exactly rounded answer for every input in your range. Nothing in
+  it overflows, even part-way through a line. No other report has the exit code 0.
+- **It's the recipe that you asked for.** It has your fraction, range, rule, word and choice of
+  `--signed-product`, and keeps within `--product-words`. With `check`, it has your constants, bias
+  and sign step. With `find`, it has no bias.
+- **The recipe's lines,** including `b`, `low`, `high` and `rest`, give the same results as the
+  general recipes above for every input in the word, and overflow at the same inputs. No constant or
+  shift is too wide for its line.
 - **A counterexample** really fails: either the value that it names overflows, or nothing does and
-  the answer is wrong. The one that rejects your constants is in your range.
-- **Constants that are said not to fit the machine** really don't. Any others are rejected only with
-  a counterexample.
-- **The widest range,** when one is shown, is exact with no overflow too, and has the requested
-  input that's nearest zero. At each end, either the word stops or the next input is a
+  the recipe gives the wrong answer. The one that rejects your constants is in your range.
+- **Constants are said not to fit** exactly when they break one of the limits under "Checking your
+  own". That says nothing about whether they'd give the right answers.
+- **The widest range,** when one is shown, is exact with no overflow too. It includes the input in
+  your range that's nearest zero. At each end, either the word stops or the next input is a
   counterexample.
-- **The error bounds** leave out no input: each has a section for its answer, or one for each half
-  of it. A section's span is just the inputs of its sign, and its inequalities hold all along it.
-  Its table has all the real corners, with the right numbers.
+- **The error bounds** cover every input in your range. Each section is for all the inputs of one
+  sign, and its inequalities hold for all of them. Its table has all the corners, with the right
+  numbers.
 - **The size bounds** are the least and greatest values that the product and y take in the range,
   before any tie step, and they fit. The least are shown only for a signed product.
 - **The test cases** have the exactly rounded answers, and are in the range. They include both ends,
   every corner of every section, zero and the neighbors of all those, as far as the range has them.
 - **An answer that's said to overflow** is the answer at an end of your range, and does overflow.
-  The answer fits at the x that answers are said to fit as far as, and doesn't at the next one out.
-- **The order of `find`'s searches.** It gives a tie step only if Go found no recipe without one at
-  any allowed width, and a wider product only if Go found no narrower one of the same kind. It says
-  that no recipe was found only if Go found none at any allowed width, with a tie step or without.
-  That Go is given the right inputs and answers, and finds what's there, is only tested.
+  In "Answers fit as far as x = N", the answer for N fits, and the next one toward that end doesn't.
+- **`find` searches in order.** It tries a wider product only after the narrower ones, tries a tie
+  step only after every width without one, and gives up only after it has tried them all. That's
+  proved of the search alone. It's only tested that the search gets your `--product-words` and the
+  right inputs and answers, that Go finds a recipe if there is one, and that "No recipe was found"
+  is printed only when the search gave up.
 
 ## Where the proofs stop
 
 They start from the options as they were read, and end at the report's numbers and at the recipe's
 lines as data (src/program.stet). What a line means is defined in src/machine.stet, and what a
 rounding rule means by Stet's library of big integers. The proofs say nothing of a run that panics
-or never ends, and would allow every recipe to be left undecided.
+or never ends, and would allow every recipe to be left undecided. They don't tell exit code 1 from
+3, so it's only tested that an undecided recipe isn't reported as a failure.
 
 ## What's only tested
 
@@ -244,12 +257,13 @@ or never ends, and would allow every recipe to be left undecided.
 - **That there's a result:** that a verdict is always reached, that a widest range is shown, and
   that `find` succeeds whenever the answers fit the word and it may use three words. Small cases are
   compared with a model that tries every input, and test/speed.sh times long words.
-- **That `find` misses no recipe that it should prefer,** and so takes a tie step or a third word
-  only when it has to. For words of up to 7 bits, it's compared at each `--product-words` with a
-  search of every width, shift, whole part and multiplier, and each kind of two-word recipe has a
-  case. In 16-, 32- and 64-bit words, it's only compared with its own recipes for other words. With
-  `--signed-product`, its recipe is compared, constant for constant, with the first in a search of
-  every recipe that has no whole part or the fraction's own, for words of up to 7 bits.
+- **That `find` misses no recipe that it should prefer,** apart from those with a whole part that it
+  doesn't try, and so takes a tie step or a third word only when it has to. For words of up to 7
+  bits, it's compared at each `--product-words` with a search of every width, shift, whole part and
+  multiplier, and each kind of two-word recipe has a case. In 16-, 32- and 64-bit words, it's only
+  compared with its own recipes for other words. With `--signed-product`, its recipe is compared,
+  constant for constant, with the first in a search of every recipe that has no whole part or the
+  fraction's own, for words of up to 7 bits.
 - **That a bias gives the report of the larger addends,** and that `--bias 0` changes no report.
 - **Which reason is given** for constants that don't fit the machine, which value is named when
   several overflow, and when the hint about `--product-words` is shown.
