@@ -38,3 +38,38 @@ All of these are deliberate or documented, but could hurt a user. The worst is f
    `find 128/1 --from -1 --to 0 --round floor --word 8 --signed-product --product-words 1` finds none,
    though `check` accepts `--whole 1 --multiplier 127 --shift 0`. The cases that I looked at were all
    as contrived as these.
+
+## 2027-01-08, of 052dee6
+**No bug found.** I looked where the review above didn't, and its five gaps are still open.
+
+### What I tried
+- 6,000 `find` requests in words of 12 to 64 bits, against a solver of my own that tries every shift.
+  They had every rule and both kinds of product, and either a denominator of up to 1,100 over any
+  range, or one of up to 70 bits over a few hundred inputs. Each recipe was the preferred one,
+  constant for constant, and `check` gave the same report for it. They agreed on "No recipe" too.
+- Those without `--signed-product`, against a build from before `--bias`. No report had changed.
+- 1,555 printed 32- and 64-bit recipes, put into C at their printed widths and run under gcc's
+  checks for undefined behavior. All 82,397 answers were right, at the test cases and at the ends
+  and random inputs of the widest range.
+- 792 sets of Granlund and Montgomery's constants for division, signed and unsigned. All were
+  accepted. The cases in examples.jsonl and ticket.jsonl pass too.
+- 300 timed runs, with Fibonacci ratios, ranges far from zero, and 65,536-bit fractions in short
+  words. Times varied fivefold with the machine. At its quietest they were about what README.md
+  gives, with 8 seconds for the slowest, a 31-bit fraction in the longest word.
+- Interrupting, suspending and killing a run, killing either Go process, deleting the program in
+  mid-run, closed and non-blocking streams, an empty environment and a single core. Each gave the
+  usual report or none, and an interrupted run left no process behind.
+- Options that are repeated, misspelled or before the command, and constants in C's notations.
+
+### Known gaps, for the owner to decide
+None gives a wrong report. The worst is first.
+1. **The last of a repeated option wins, with no warning.** `check 1/10 --to 65535 --round floor
+   --word 32 --multiplier 205 --shift 11 --to 100` exits with 0, though those constants fail at 1029.
+   The report does name the range that it used, but a script sees only the exit code.
+2. **The longest word's whole range can't be written as a power.** `find 1/7 --to 2^65536-1 --round
+   floor --word 65536` says that `--to` "must be an integer, such as ... 2^32-1". NOTES.md gives the
+   limit on exponents, but the message, the help and README.md don't.
+3. **Exit code 101 also means that a Go process died,** as it might when memory runs out. README.md
+   gives that code only for a report that couldn't be written.
+4. **A renamed program needs its folder renamed too.** Copied to `nodiv`, with main.foreign beside it
+   as README.md says, it exits with 2. Its message does ask for nodiv.foreign.
