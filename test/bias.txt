@@ -77,6 +77,7 @@ Accepted: x * 1/10, rounded to nearest, ties away from zero
   Its widest exact range is -10924 <= x <= 10924.
   Just past that, at x = -10925, the recipe gives -1092, but the answer is -1093.
   Just past that, at x = 10925, the recipe gives 1092, but the answer is 1093.
+  This verdict is for code that works on |x|. If yours works on x itself, pass --signed-product.
 
 Recipe (each line is worked out at the width of its widest variable)
   def scale(x: i16) -> i16:
@@ -185,6 +186,7 @@ Test cases
 $ nodiv check 1/10^6 --from -2^31 --to 2^31-1 --round away-from-zero --word 32 --multiplier 0x10c6f7a0b5f --shift 60 --bias 999_999 --product-words 3
 Accepted: x * 1/1000000, rounded away from zero
   It's exact, with no overflow, for -2147483648 <= x <= 2147483647.
+  This verdict is for code that works on |x|. If yours works on x itself, pass --signed-product.
 
 Recipe (each line is worked out at the width of its widest variable)
   def scale(x: i32) -> i32:
