@@ -154,6 +154,10 @@ spec fn Options.allows(self, recipe: Recipe) -> Bool {
   }
 }
 
+spec fn Options.checks_magnitude(self) -> Bool {
+  @command is :check(_, _) and (@signed or @lowest_input() < 0) and not @signed_product
+}
+
 spec fn value_or(constant: Constant?, otherwise: Int) -> Int {
   if constant is some(given) { given.value.value() } else { otherwise }
 }
@@ -177,7 +181,14 @@ fn run(options: Options) -> Report {
       and not verdict.is_right(found.recipe, problem.scaling, found.input.value())
   }
 
-  // They're rejected with no counterexample only if they really don't fit the user's machine.
+  // A verdict on code that works on |x| says so, or it could be taken for one on the user's code.
+  claim if options.checks_magnitude() and result is :accepted(_, _) | :refuted(_, _, _) {
+    result.text().contains(
+      "This verdict is for code that works on |x|. If yours works on x itself, pass --signed-product."
+    )
+  }
+
+  // Constants are rejected with no counterexample only if they really don't fit the user's machine.
   claim if result is :misfit(_) {
     options.command is :check(_, given)
       and options.allows(given.recipe(options.word(), options.signed_product))

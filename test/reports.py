@@ -41,6 +41,7 @@ SECTION = re.compile(
     r"    recipe:   0 <= e < (\d+), where e = (.*)\n"
     r" +corner n +k +r +e((?:\n[ \d]+)+)"
 )
+MAGNITUDE_WARNING = "This verdict is for code that works on |x|. If yours works on x itself, pass --signed-product."
 N = Stairs(1, 0)
 SIGNED = "--signed-product"
 rng = random.Random(1)
@@ -91,7 +92,7 @@ class Report:
         done = subprocess.run([os.environ["PROGRAM"], *arguments.split()], capture_output=True, text=True)
         assert done.stderr == "", done.stderr
         self.text, self.low, self.high, self.word = done.stdout, low, high, word
-        self.fraction, self.rule, self.constants = fraction, rule, constants
+        self.command, self.fraction, self.rule, self.constants = command, fraction, rule, constants
         self.is_signed_product, self.has_sign_step = "--signed-product" in flags, "--sign-step" in flags
         self.letter = "i" if self.is_signed_product else "u"
         self.answer = lambda x: RULES[rule](x * fraction)
@@ -181,6 +182,7 @@ class Report:
             self.verify_range(int(low), int(high))
         self.verify_failures()
         self.verify_extent()
+        self.verify_warning()
         if self.constants:
             self.verify_constants()
         if self.is_accepted:
@@ -192,6 +194,12 @@ class Report:
             assert self.low <= int(re.match(r"Rejected: at x = (-?\d+)", self.text)[1]) <= self.high
             is_too_narrow = re.match(r"Rejected: at x = -?\d+, (the product|part of)", self.text) is not None
             assert ("--product-words sets the product's width." in self.text) == is_too_narrow
+
+    def verify_warning(self):
+        """If check's lines take the magnitude of x, the verdict ends by saying so. No other report does."""
+        needs_warning = self.command == "check" and "n = abs(x)" in self.lines
+        assert self.text.count(MAGNITUDE_WARNING) == needs_warning
+        assert self.text.split("\n\n")[0].endswith(f"\n  {MAGNITUDE_WARNING}") == needs_warning
 
     def verify_heading(self):
         assert self.text.splitlines()[:2] == [
@@ -440,6 +448,8 @@ for step in [" t: ", "high: ", "= t & ", "| (low &", "if x < 0 else 0", "For n =
     assert any(step in each.text for each in found), step
 for verdict in ["Accepted", "the recipe gives", "the product is", "y is", "the result is", "overflows u24"]:
     assert any(verdict in each.text.splitlines()[0] for each in checked), verdict
+for verdict in ["Accepted", "Rejected"]:
+    assert any(each.text.startswith(verdict) and MAGNITUDE_WARNING in each.text for each in checked), verdict
 for step in [" t: ", "high: ", "= t & ", "| (low &", "+ (1 if x < 0 else 0)", "|answer| // 2"]:
     assert any(step in each.text for each in found_signed), step
 for verdict in ["Accepted", "the recipe gives", ", the product is", "part of the product", ", y is", "part of y"]:
