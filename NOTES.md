@@ -21,12 +21,15 @@
 7. The order of preference never costs me a recipe. If only one with a tie step is found within my
    `--product-words`, `find` gives me that.
 8. `--bias 0` changes no report.
+9. Every recipe that `check` shows for |x| in a signed word comes with the line that says so.
 
 ## Other rules
 - A product may take one, two or three words, and `check` assumes one unless it's told otherwise.
 - Inputs may be negative. A negative fraction is refused.
 - `check` judges the recipe that it prints. That works on the magnitude of x in unsigned types, or
   with `--signed-product` on x itself in signed ones, apart from `rest` and its line.
+- The line about |x| ends the report's first section, after any hint, even if my range has no
+  negative input. `find` never prints it, and nor does a rejection that shows no recipe.
 - `--sign-step` without `--signed-product` is a mistake in the command line.
 - Any `--bias` but 0 with `--signed-product` is a mistake in the command line. `find` doesn't take
   the option, and never gives a recipe with a bias.

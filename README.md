@@ -92,7 +92,10 @@ constant in the general recipe:
 
 The verdict is about that recipe, in which b, t and y are unsigned even if x is signed. It says
 nothing of code that shifts a negative product, or keeps the product in a signed type. To check such
-code, use `--signed-product`, and `--sign-step` if it adds one for a negative x.
+code, use `--signed-product`, and `--sign-step` if it adds one for a negative x. In a signed word
+without that option, `check` ends its verdict on any recipe that it shows with this line:
+
+    This verdict is for code that works on |x|. If yours works on x itself, pass --signed-product.
 
 Constants that break one of these limits are rejected with no counterexample, even if they'd give
 the right answers:
@@ -212,6 +215,9 @@ rule and word:
 - **It's the recipe that you asked for.** It has your fraction, range, rule, word and choice of
   `--signed-product`, and keeps within `--product-words`. With `check`, it has your constants, bias
   and sign step. With `find`, it has no bias.
+- **A verdict on code that works on |x| says so.** Whenever `check` accepts a recipe or shows a
+  counterexample, in a signed word without `--signed-product`, the report's text has that line.
+  Where it stands, and that no other report has it, are only tested.
 - **The recipe's lines,** including `b`, `low`, `high` and `rest`, give the same results as the
   general recipes above for every input in the word, and overflow at the same inputs. No constant or
   shift is too wide for its line.
@@ -240,10 +246,11 @@ rule and word:
 ## Where the proofs stop
 
 They start from the options as they were read, and end at the report's numbers and at the recipe's
-lines as data (src/program.stet). What a line means is defined in src/machine.stet, and what a
-rounding rule means by Stet's library of big integers. The proofs say nothing of a run that panics
-or never ends, and would allow every recipe to be left undecided. They don't tell exit code 1 from
-3, so it's only tested that an undecided recipe isn't reported as a failure.
+lines as data (src/program.stet). Of the report's wording, they cover only the line about |x|. What
+a recipe's line means is defined in src/machine.stet, and what a rounding rule means by Stet's
+library of big integers. The proofs say nothing of a run that panics or never ends, and would allow
+every recipe to be left undecided. They don't tell exit code 1 from 3, so it's only tested that an
+undecided recipe isn't reported as a failure.
 
 ## What's only tested
 

@@ -164,7 +164,7 @@ spec fn value_or(constant: Constant?, otherwise: Int) -> Int {
 
 fn run(options: Options) -> Report {
   // With either command, a recipe is accepted only if it's right for all that was asked.
-  claim if result is :accepted(accepted, _) {
+  claim if result is :accepted(accepted, _, _) {
     options.poses(accepted.problem)
       and options.allows(accepted.recipe)
       and every x in options.lowest_input()..=options.to.value.value() {
@@ -182,7 +182,7 @@ fn run(options: Options) -> Report {
   }
 
   // A verdict on code that works on |x| says so, or it could be taken for one on the user's code.
-  claim if options.checks_magnitude() and result is :accepted(_, _) | :refuted(_, _, _) {
+  claim if options.checks_magnitude() and result is :accepted(_, _, _) | :refuted(_, _, _) {
     result.text().contains(
       "This verdict is for code that works on |x|. If yours works on x itself, pass --signed-product."
     )

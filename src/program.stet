@@ -57,7 +57,7 @@ pub fn Program.of(recipe: Recipe) -> Program {
   program
 }
 
-fn takes_magnitude(recipe: Recipe) -> Bool {
+pub fn takes_magnitude(recipe: Recipe) -> Bool {
   recipe.word.is_signed and not recipe.is_signed_product
 }
 

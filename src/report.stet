@@ -3,6 +3,7 @@ import big { Integer }
 import ./evidence
 import ./finder { Finding }
 import ./listing
+import ./program
 import ./ranges { Range }
 import ./reach { Reach }
 import ./recipe { Misfit, ProductWords, Recipe }
@@ -13,7 +14,7 @@ import ./words { Word }
 
 // A report is data until it's printed, so that claims can say what the user is shown.
 pub type Report =
-  | accepted(Accepted, Reach?)
+  | accepted(Accepted, Reach?, Author)
   | refuted(Problem, Counterexample, Reach?)
   | misfit(Misfit)
   | answer_overflows(sample: Sample, last_fit: Integer, word: Word)
@@ -21,10 +22,13 @@ pub type Report =
   | unproved
   | undecided
 
+// Who chose a recipe's constants. Only the user's are ever refuted.
+pub type Author = user | finder
+
 // The wider range that comes with a recipe is the widest for that recipe, fraction and rounding.
 pub spec fn Report.has_its_own_reach(self) -> Bool {
   match self {
-    :accepted(accepted, some(reach)) =>
+    :accepted(accepted, some(reach), _) =>
       reach.is_about(accepted.problem, accepted.recipe) and reach.is_widest_for(accepted.problem)
     :refuted(problem, found, some(reach)) =>
       reach.is_about(problem, found.recipe) and reach.is_widest_for(problem)
@@ -33,8 +37,11 @@ pub spec fn Report.has_its_own_reach(self) -> Bool {
 }
 
 pub fn of_finding(finding: Finding, word: Word, max_product_words: ProductWords) -> Report {
-  claim (result is :accepted(_, _)) == (finding is :found(_))
-  claim if result is :accepted(accepted, _) { finding == :found(accepted) }
+  claim (result is :accepted(_, _, _)) == (finding is :found(_))
+  claim if result is :accepted(accepted, _, author) {
+    finding == :found(accepted) and author == :finder
+  }
+
   claim if result is :answer_overflows(sample, last_fit, named) {
     finding == :answer_overflows(sample, last_fit) and named == word
   }
@@ -42,7 +49,8 @@ pub fn of_finding(finding: Finding, word: Word, max_product_words: ProductWords)
   claim result is not :refuted(_, _, _) | :misfit(_) and result.has_its_own_reach()
 
   match finding {
-    :found(accepted) => :accepted(accepted, reach.measure(accepted.problem, accepted.recipe))
+    :found(accepted) =>
+      :accepted(accepted, reach.measure(accepted.problem, accepted.recipe), :finder)
     :answer_overflows(sample, last_fit) => :answer_overflows(sample, last_fit, word)
     :nothing => :nothing(max_product_words * word.bits)
     :unproved => :unproved
@@ -50,14 +58,18 @@ pub fn of_finding(finding: Finding, word: Word, max_product_words: ProductWords)
 }
 
 pub fn of_verdict(problem: Problem, verdict: Verdict) -> Report {
-  claim (result is :accepted(_, _)) == (verdict is :accepted(_))
-  claim if result is :accepted(accepted, _) { verdict == :accepted(accepted) }
+  claim (result is :accepted(_, _, _)) == (verdict is :accepted(_))
+  claim if result is :accepted(accepted, _, author) {
+    verdict == :accepted(accepted) and author == :user
+  }
+
   claim if result is :refuted(asked, found, _) { asked == problem and verdict == :refuted(found) }
   claim (result is :misfit(_)) == (verdict is :misfit(_))
   claim result is not :answer_overflows(_, _, _) and result.has_its_own_reach()
 
   match verdict {
-    :accepted(accepted) => :accepted(accepted, reach.measure(accepted.problem, accepted.recipe))
+    :accepted(accepted) =>
+      :accepted(accepted, reach.measure(accepted.problem, accepted.recipe), :user)
     :refuted(found) => :refuted(problem, found, reach.measure(problem, found.recipe))
     :misfit(misfit) => :misfit(misfit)
     :undecided => :undecided
@@ -65,10 +77,10 @@ pub fn of_verdict(problem: Problem, verdict: Verdict) -> Report {
 }
 
 pub fn Report.exit_code(self) -> u8 {
-  claim (result == 0) == (self is :accepted(_, _))
+  claim (result == 0) == (self is :accepted(_, _, _))
 
   match self {
-    :accepted(_, _) => 0
+    :accepted(_, _, _) => 0
     :refuted(_, _, _) | :misfit(_) | :answer_overflows(_, _, _) | :nothing(_) => 1
     :unproved | :undecided => 3
   }
@@ -76,7 +88,7 @@ pub fn Report.exit_code(self) -> u8 {
 
 pub fn Report.text(self) -> Text {
   match self {
-    :accepted(accepted, reach) => acceptance(accepted, reach)
+    :accepted(accepted, reach, author) => acceptance(accepted, reach, author)
     :refuted(problem, counterexample, reach) => refutation(problem, counterexample, reach)
     :misfit(misfit) => "Rejected: {misfit.message}. {width_hint}"
     :answer_overflows(sample, last_fit, word) =>
@@ -90,14 +102,39 @@ pub fn Report.text(self) -> Text {
   }
 }
 
+const magnitude_warning =
+  "This verdict is for code that works on |x|. If yours works on x itself, pass --signed-product."
+
+fn warnings(recipe: Recipe) -> List<Text> {
+  if program.takes_magnitude(recipe) { [magnitude_warning] } else { [] }
+}
+
 const width_hint = "--product-words sets the product's width."
 
 fn refutation(problem: Problem, counterexample: Counterexample, reach: Reach?) -> Text {
+  claim if program.takes_magnitude(counterexample.recipe) { result.contains(magnitude_warning) }
+
   is_too_narrow = counterexample.overflow is some(value) and value.widens_with_product
   hints: List<Text> = if is_too_narrow { [width_hint] } else { [] }
-  section("Rejected: {failure(counterexample)}.", extent(problem, reach) + hints)
-    + "\n\n"
-    + steps(counterexample.recipe)
+  layout(
+    "Rejected: {failure(counterexample)}.",
+    extent(problem, reach) + hints + warnings(counterexample.recipe),
+    [steps(counterexample.recipe)],
+  )
+}
+
+// The first section gives the verdict, and the others support it.
+fn layout(heading: Str, lines: [Text], sections: [Text]) -> Text {
+  claim if lines.last() is some(last) { result.contains(last) }
+
+  first = section(heading, lines)
+  text = first + "\n\n" + sections.join("\n\n")
+  prove if lines.last() is some(last) {
+    text.bytes[first.size - last.size..first.size] == last.bytes
+  }
+
+  prove if lines.last() is some(last) { appears_at(text, last, first.size - last.size) }
+  text
 }
 
 // Says how far a recipe is exact, if that's known and isn't simply the range that was asked about.
@@ -122,19 +159,24 @@ fn failure(counterexample: Counterexample) -> Text {
     }
 }
 
-fn acceptance(accepted: Accepted, reach: Reach?) -> Text {
+fn acceptance(accepted: Accepted, reach: Reach?, author: Author) -> Text {
+  claim if author == :user and program.takes_magnitude(accepted.recipe) {
+    result.contains(magnitude_warning)
+  }
+
   scaling = accepted.problem.scaling
-  [
-    section(
-      "Accepted: x * {scaling.numerator}/{scaling.denominator}, rounded {scaling.rounding.description}",
-      ["It's exact, with no overflow, for {span(accepted.problem.range)}."]
-        + extent(accepted.problem, reach),
-    ),
-    steps(accepted.recipe),
-    section("Error bounds", evidence.error_bounds(accepted)),
-    section("Size bounds", evidence.size_bounds(accepted)),
-    section("Test cases", evidence.test_table(accepted)),
-  ].join("\n\n")
+  layout(
+    "Accepted: x * {scaling.numerator}/{scaling.denominator}, rounded {scaling.rounding.description}",
+    ["It's exact, with no overflow, for {span(accepted.problem.range)}."]
+      + extent(accepted.problem, reach)
+      + if author == :user { warnings(accepted.recipe) } else { [] },
+    [
+      steps(accepted.recipe),
+      section("Error bounds", evidence.error_bounds(accepted)),
+      section("Size bounds", evidence.size_bounds(accepted)),
+      section("Test cases", evidence.test_table(accepted)),
+    ],
+  )
 }
 
 fn steps(recipe: Recipe) -> Text {
@@ -149,5 +191,7 @@ fn steps(recipe: Recipe) -> Text {
 fn span(range: Range) -> Text { "{range.low} <= x <= {range.high}" }
 
 fn section(title: Str, lines: [Text]) -> Text {
+  claim if lines.last() is some(last) { result.ends_with(last) }
+
   title + lines.map(line => if line.is_empty() { "\n" } else { "\n  {line}" }).join("")
 }
