@@ -371,3 +371,45 @@ test "a bias gives the report that larger addends do, apart from its lines, unle
 
   expect accepted > 20
 }
+
+test "a second --to can't turn a rejection into an acceptance" {
+  expect outcome("{check_tenth} --to 65535 --word 32 --to 100") == (2, "")
+  expect Log.lines.any(line => line.contains("--to was given twice"))
+}
+
+test "an option that takes a value can't be given twice, even with the same value" {
+  command = each(
+    "find 3/2",
+    "check 3/2 --whole 1 --multiplier 2 --shift 2 --bias 0 --addend 3 --negative-addend 3 --tie 2",
+  )
+  arguments = "{command} --from 1 --to 80 --round half-even --word 16 --product-words 2"
+  expect nodiv(arguments) == 0
+
+  words = arguments.words().map(word => "{word}")
+  for at in 2..words.size by 2 {
+    (option, value) = (words[at], words[at + 1])
+    for repeat in ["{option} {value}", "{option}={value}"] {
+      Log.lines.clear()
+      expect outcome("{arguments} {repeat}") == (2, "")
+      expect Log.lines.any(line => line.contains("{option} was given twice"))
+    }
+  }
+}
+
+test "an option before the command isn't dropped for a later one, even if its value is wrong" {
+  expect outcome("--to {each("65535", "x")} {check_tenth} --to 100 --word 32") == (2, "")
+  expect Log.lines.any(line => line.contains("--to"))
+}
+
+test "repeating an option that takes no value is harmless" {
+  (command, flag) = each(
+    ("find 1/4 --round toward-zero --from -8", "--signed"),
+    ("find 1/4 --round toward-zero", "--signed-product"),
+    (check_tenth, "--signed"),
+    (check_tenth, "--signed-product"),
+    ("{check_tenth} --signed-product", "--sign-step"),
+  )
+  arguments = "{command} --to 8 --word 16 {flag}"
+  once = outcome(arguments)
+  expect once.0 == 0 and outcome("{arguments} {flag}") == once
+}
