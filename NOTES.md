@@ -22,6 +22,7 @@
    `--product-words`, `find` gives me that.
 8. `--bias 0` changes no report.
 9. Every recipe that `check` shows for |x| in a signed word comes with the line that says so.
+10. No value on my command line is dropped in favor of a later one.
 
 ## Other rules
 - A product may take one, two or three words, and `check` assumes one unless it's told otherwise.

@@ -6,6 +6,11 @@ input range over which each is exact. It also proves or disproves constants of y
 Build it with `stet build`, which needs Go and a C compiler. That writes tmp/main, and the folder
 main.foreign that has to stay beside it.
 
+## The command line
+
+Giving an option that takes a value twice is a mistake, even with the same value. Repeating one that
+takes no value is harmless.
+
 ## Finding a recipe
 
     $ tmp/main find 1/10 --to 2^32-1 --round floor --word 32

@@ -232,7 +232,7 @@ fn main() -> u8 {
     io.printed() == "{found.text()}\n".bytes and result == found.exit_code()
   }
 
-  options = cli.read<Options>("nodiv") catch e { return cli.report(e) }
+  options = cli.read<Options>("nodiv", reject_repeats: true) catch e { return cli.report(e) }
   if options.mistake() is some(mistake) { return cli.report(cli.invalid("nodiv", mistake)) }
 
   found = run(options)
