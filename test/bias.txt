@@ -249,6 +249,6 @@ Test cases
 [exit 0]
 
 $ nodiv check 1/1000 --to 100 --round ceiling --word 8 --multiplier 131 --shift 15 --bias 999 --product-words 2
-Rejected: the bias has to fit in a word. --product-words sets the product's width.
+Rejected: the bias has to fit in a word. If your code works in one wider type, pass its width as --word, with --product-words 1.
 [exit 1]
 

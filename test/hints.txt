@@ -134,3 +134,7 @@ Test cases
    8       2
 [exit 0]
 
+$ nodiv check 1/7 --to 2^32-1 --round floor --word 32 --multiplier 0x124924925 --shift 35 --product-words 2
+Rejected: the multiplier has to fit in a word, or in two for a three-word product. If your code works in one wider type, pass its width as --word, with --product-words 1.
+[exit 1]
+
