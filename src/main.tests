@@ -174,16 +174,31 @@ test "check accepts right constants, and says how wrong ones fail" {
   expect Stdout.out.starts_with(start)
 }
 
-test "constants that don't fit the machine are rejected with the reason" {
-  (constants, reason) = each(
-    ("--multiplier 1 --shift 7 --product-words 3", "a three-word product has to be shifted"),
-    ("--multiplier 256 --shift 7", "the multiplier has to fit"),
-    ("--multiplier 1 --shift 7 --addend 256", "an addend has to fit"),
-    ("--multiplier 1 --shift 7 --whole 256", "the whole part has to fit"),
-    ("--multiplier 1 --shift 7 --tie 128", "the tie threshold has to fit"),
+const width_hint = "--product-words sets the product's width."
+
+const word_hint =
+  "If your code works in one wider type, pass its width as --word, with --product-words 1."
+
+test "constants that don't fit the machine are rejected with the reason, and its hint" {
+  (constants, reason, hint) = each(
+    ("--multiplier 1 --shift 8", "the shift has to be less", width_hint),
+    (
+      "--multiplier 1 --shift 7 --product-words 3",
+      "a three-word product has to be shifted",
+      width_hint,
+    ),
+    ("--multiplier 256 --shift 7", "the multiplier has to fit", word_hint),
+    ("--multiplier 2^16 --shift 8 --product-words 3", "the multiplier has to fit", word_hint),
+    ("--multiplier 256 --shift 7 --signed-product", "the multiplier has to fit", word_hint),
+    ("--multiplier 1 --shift 7 --addend 256", "an addend has to fit", width_hint),
+    ("--multiplier 1 --shift 7 --whole 256", "the whole part has to fit", word_hint),
+    ("--multiplier 1 --shift 7 --tie 128", "the tie threshold has to fit", width_hint),
+    ("--multiplier 128 --shift 7 --signed-product", "each constant has to fit", width_hint),
+    ("--multiplier 1 --shift 7 --bias 256 --signed", "the bias has to fit", word_hint),
   )
   expect nodiv("check 1/10 --to 9 --round floor --word 8 {constants}") == 1
   expect Stdout.out.starts_with("Rejected: {reason}") and not Stdout.out.contains("at x =")
+  expect Stdout.out.ends_with(". {hint}\n")
 }
 
 test "check takes a whole part and a tie threshold, and one addend serves both signs" {
@@ -273,7 +288,7 @@ test "a signed product's rejection has the hint unless y overflows" {
   )
   expect nodiv("check {arguments} --to 9 --round ceiling --word 8 --shift 0 --signed-product") == 1
   expect Stdout.out.starts_with("Rejected: {reason}")
-  expect Stdout.out.contains("--product-words sets the product's width.") == has_hint
+  expect Stdout.out.contains(width_hint) == has_hint
 }
 
 test "with a signed product, an eighth rounded down is a bare shift" {
@@ -412,4 +427,37 @@ test "repeating an option that takes no value is harmless" {
   arguments = "{command} --to 8 --word 16 {flag}"
   once = outcome(arguments)
   expect once.0 == 0 and outcome("{arguments} {flag}") == once
+}
+
+test "the hints lead to the true verdict on code that works in one wider type" {
+  set_time_limit(120s)
+  var rng = random.new(11), hinted = [0, 0]
+  for _ in 0..400 {
+    divisor = 2 + rng.below(20)
+    shift = 6 + rng.below(6)
+    multiplier = (1 << shift).ceil_div(divisor)
+    highest = rng.below(64)
+
+    // The code takes a 6-bit x, and works in 12 bits.
+    var verdict: u8 = 0
+    for x in 0..=highest {
+      product = x * multiplier
+      if product >= 4096 or (product >> shift) != x / divisor { verdict = 1 }
+    }
+
+    command = "check 1/{divisor} --to {highest} --round floor --multiplier {multiplier} "
+      + "--shift {shift}"
+    (code, text) = outcome("{command} --word 6 --product-words 2")
+    if text.contains(word_hint) {
+      expect nodiv("{command} --word 12 --product-words 1") == verdict
+      hinted[verdict] += 1
+    } else {
+      expect code == verdict
+    }
+
+    // The product's width was right, so only an overflow is a reason to bring it up.
+    if text.contains(width_hint) { expect text.contains(", the product is ") }
+  }
+
+  expect hinted.all(count => count > 10)
 }
