@@ -50,6 +50,8 @@
   `--signed-product`, the last such test is that the multiplier, whole part and addends fit the
   product's signed type. The limits apply to the constants as I gave them, and after all the others,
   a bias has to fit in a word.
+- A multiplier, whole part or bias that "has to fit in a word" gets the hint about one wider type,
+  even with a three-word product. The other reasons get the hint about `--product-words`.
 - With `--signed-product`, the size bounds are the least and greatest values anywhere in the range.
   y's are for y before the tie step.
 - Among the recipes that `--product-words` allows, `find` prefers no tie step, then a narrower

@@ -105,11 +105,16 @@ without that option, `check` ends its verdict on any recipe that it shows with t
 Constants that break one of these limits are rejected with no counterexample, even if they'd give
 the right answers:
 - The shift is less than the product's width, and at least a word for a three-word product.
-- The multiplier fits in a word, or in two for a three-word product. So a 33-bit multiplier needs
-  `--product-words 3` with `--word 32`.
+- The multiplier fits in a word, or in two for a three-word product.
 - Each addend fits in the product, and the whole part and the bias each fit in a word.
 - The tie is less than 2^shift, and is 0 if the shift is more than two words.
 - With `--signed-product`, the multiplier, whole part and addends fit the product's signed type.
+
+If your code works in one wider type, pass its width as `--word`, with `--product-words 1`. The report
+says so when the multiplier, the whole part or the bias doesn't fit in a word. For example,
+`x * 0x124924925 >> 35` in 64 bits overflows from x = 3758096384, as `--word 64` shows. The same
+constants are accepted for every 32-bit x with `--word 32 --product-words 3`, but that verdict is for
+a pair of widening multiplications.
 
 The exit code is 0 for an accepted recipe, 1 for a rejected one or none, 2 for a mistake in the
 command line or a missing main.foreign, 3 if a recipe was neither proved nor disproved, and 101 if
@@ -278,4 +283,5 @@ undecided recipe isn't reported as a failure.
   fraction's own, for words of up to 7 bits.
 - **That a bias gives the report of the larger addends,** and that `--bias 0` changes no report.
 - **Which reason is given** for constants that don't fit the machine, which value is named when
-  several overflow, and when the hint about `--product-words` is shown.
+  several overflow, and which hint is shown. For drawn code that works in one wider type, the hints
+  are followed, and the verdict is compared with running that code on every input.

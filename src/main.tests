@@ -456,7 +456,7 @@ test "the hints lead to the true verdict on code that works in one wider type" {
     }
 
     // The product's width was right, so only an overflow is a reason to bring it up.
-    if text.contains(width_hint) { expect text.contains(", the product is ") }
+    expect text.contains(", the product is ") or not text.contains(width_hint)
   }
 
   expect hinted.all(count => count > 10)

@@ -38,6 +38,13 @@ pub data Recipe {
     is_signed_product or not has_sign_step,
     bias.is_zero() or not is_signed_product
 
+// Which width a rejection asks the user to look at. What has to fit in a word points to the word,
+// even if a third word would make room for it, since the verdict would then be for other code.
+pub table Hint | message: Str {
+  product      | "--product-words sets the product's width."
+  word         | "If your code works in one wider type, pass its width as --word, with --product-words 1."
+}
+
 // A counterexample names the first of these that overflows. A wider product gives some more room.
 // b is last, so that a bias fails as the larger addends that it comes to do, wherever they
 // overflow.
@@ -207,15 +214,15 @@ pub fn Recipe.first_overflow(self, x: Integer) -> Value? {
 }
 
 // Why a recipe can't be run at all, whatever the input.
-pub table Misfit | message: Str {
-  long_shift     | "the shift has to be less than the product's width"
-  short_shift    | "a three-word product has to be shifted by at least a word"
-  multiplier     | "the multiplier has to fit in a word, or in two for a three-word product"
-  addend         | "an addend has to fit in the product"
-  whole          | "the whole part has to fit in a word"
-  tie            | "the tie threshold has to fit in the bits that are shifted out, which may be two words at most"
-  signed_type    | "each constant has to fit in the product's signed type"
-  bias           | "the bias has to fit in a word"
+pub table Misfit | hint: Hint | message: Str {
+  long_shift     | :product   | "the shift has to be less than the product's width"
+  short_shift    | :product   | "a three-word product has to be shifted by at least a word"
+  multiplier     | :word      | "the multiplier has to fit in a word, or in two for a three-word product"
+  addend         | :product   | "an addend has to fit in the product"
+  whole          | :word      | "the whole part has to fit in a word"
+  tie            | :product   | "the tie threshold has to fit in the bits that are shifted out, which may be two words at most"
+  signed_type    | :product   | "each constant has to fit in the product's signed type"
+  bias           | :word      | "the bias has to fit in a word"
 }
 
 pub spec fn Recipe.fits_machine(self) -> Bool {

@@ -6,7 +6,7 @@ import ./listing
 import ./program
 import ./ranges { Range }
 import ./reach { Reach }
-import ./recipe { Misfit, ProductWords, Recipe }
+import ./recipe { Hint, Misfit, ProductWords, Recipe }
 import ./search/search { Sample }
 import ./survey { Problem }
 import ./verdict { Accepted, Counterexample, Verdict }
@@ -90,7 +90,7 @@ pub fn Report.text(self) -> Text {
   match self {
     :accepted(accepted, reach, author) => acceptance(accepted, reach, author)
     :refuted(problem, counterexample, reach) => refutation(problem, counterexample, reach)
-    :misfit(misfit) => "Rejected: {misfit.message}. {width_hint}"
+    :misfit(misfit) => "Rejected: {misfit.message}. {misfit.hint.message}"
     :answer_overflows(sample, last_fit, word) =>
       "No recipe: the answer for x = {sample.input} is {sample.answer}, which overflows {word}."
         + "\n  Answers fit as far as x = {last_fit}."
@@ -109,13 +109,11 @@ fn warnings(recipe: Recipe) -> List<Text> {
   if program.takes_magnitude(recipe) { [magnitude_warning] } else { [] }
 }
 
-const width_hint = "--product-words sets the product's width."
-
 fn refutation(problem: Problem, counterexample: Counterexample, reach: Reach?) -> Text {
   claim if program.takes_magnitude(counterexample.recipe) { result.contains(magnitude_warning) }
 
   is_too_narrow = counterexample.overflow is some(value) and value.widens_with_product
-  hints: List<Text> = if is_too_narrow { [width_hint] } else { [] }
+  hints: List<Text> = if is_too_narrow { [Hint.product.message] } else { [] }
   layout(
     "Rejected: {failure(counterexample)}.",
     extent(problem, reach) + hints + warnings(counterexample.recipe),
