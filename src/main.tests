@@ -338,14 +338,33 @@ test "a bias of 0 changes no report" {
   expect outcome("{arguments} --bias 0") == outcome(arguments)
 }
 
-test "an overflow of b is named, with no hint, and ends the widest range" {
+test "an overflow of b is named, with the hint about the word, and ends the widest range" {
   constants = "--multiplier 2^32-1 --shift 32 --bias 1 --product-words 2"
   expect nodiv("check 1/1 --to 2^32-1 --round floor --word 32 {constants}") == 1
   expect Stdout.out.utf8_lossy().split_text("\n\n").list()[0] == """
     Rejected: at x = 4294967295, b is 4294967296, which overflows u32.
       Its widest exact range is 0 <= x <= 4294967294.
       Just past that, at x = 4294967295, b is 4294967296, which overflows u32.
+      {word_hint}
     """
+}
+
+test "in a signed word, the hint for b comes before the line about |x|" {
+  constants = "--multiplier 1 --shift 9 --bias 200 --product-words 2"
+  expect nodiv("check 1/1000 --from -56 --to 0 --round toward-zero --word 8 {constants}") == 1
+  expect Stdout.out.starts_with("Rejected: at x = -56, b is 256")
+  expect Stdout.out.contains("u8.\n  {word_hint}\n  This verdict is for code that works on |x|.")
+}
+
+test "a b that only overflows just past the widest range gets no hint" {
+  (arguments, code, start) = each(
+    ("1/10 --to 254 --multiplier 51 --shift 9 --bias 1", 0, "Accepted"),
+    ("2/1 --to 255 --whole 2 --multiplier 1 --shift 9 --bias 200", 1, "Rejected: at x = 255, y is"),
+  )
+  expect nodiv("check {arguments} --round floor --word 8 --product-words 2") == code
+  expect Stdout.out.starts_with(start)
+    and Stdout.out.contains(", b is 256, which overflows u8.\n\n")
+  expect not Stdout.out.contains(word_hint)
 }
 
 test "a bias that's too much for the product gets a counterexample, unlike such an addend" {
