@@ -451,8 +451,9 @@ test "repeating an option that takes no value is harmless" {
 test "the hints lead to the true verdict on code that works in one wider type" {
   set_time_limit(120s)
   var rng = random.new(11), hinted = [0, 0]
-  for _ in 0..400 {
+  for _ in 0..800 {
     divisor = 2 + rng.below(20)
+    (rule, bias) = if rng.below(2) == 0 { ("floor", 0) } else { ("ceiling", divisor - 1) }
     shift = 6 + rng.below(6)
     multiplier = (1 << shift).ceil_div(divisor)
     highest = rng.below(64)
@@ -460,12 +461,12 @@ test "the hints lead to the true verdict on code that works in one wider type" {
     // The code takes a 6-bit x, and works in 12 bits.
     var verdict: u8 = 0
     for x in 0..=highest {
-      product = x * multiplier
-      if product >= 4096 or (product >> shift) != x / divisor { verdict = 1 }
+      product = (x + bias) * multiplier
+      if product >= 4096 or (product >> shift) != (x + bias) / divisor { verdict = 1 }
     }
 
-    command = "check 1/{divisor} --to {highest} --round floor --multiplier {multiplier} "
-      + "--shift {shift}"
+    command = "check 1/{divisor} --to {highest} --round {rule} --multiplier {multiplier} "
+      + "--shift {shift} --bias {bias}"
     (code, text) = outcome("{command} --word 6 --product-words 2")
     if text.contains(word_hint) {
       expect nodiv("{command} --word 12 --product-words 1") == verdict

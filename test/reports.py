@@ -42,6 +42,8 @@ SECTION = re.compile(
     r" +corner n +k +r +e((?:\n[ \d]+)+)"
 )
 MAGNITUDE_WARNING = "This verdict is for code that works on |x|. If yours works on x itself, pass --signed-product."
+WIDTH_HINT = "--product-words sets the product's width."
+WORD_HINT = "If your code works in one wider type, pass its width as --word, with --product-words 1."
 N = Stairs(1, 0)
 SIGNED = "--signed-product"
 rng = random.Random(1)
@@ -182,6 +184,7 @@ class Report:
             self.verify_range(int(low), int(high))
         self.verify_failures()
         self.verify_extent()
+        self.verify_hints()
         self.verify_warning()
         if self.constants:
             self.verify_constants()
@@ -192,8 +195,13 @@ class Report:
             self.verify_test_cases(corner_inputs)
         else:
             assert self.low <= int(re.match(r"Rejected: at x = (-?\d+)", self.text)[1]) <= self.high
-            is_too_narrow = re.match(r"Rejected: at x = -?\d+, (the product|part of)", self.text) is not None
-            assert ("--product-words sets the product's width." in self.text) == is_too_narrow
+
+    def verify_hints(self):
+        """Only the value on a rejection's first line gets a hint, which follows the widest range."""
+        ending = [line for line in self.text.split("\n\n")[0].splitlines() if MAGNITUDE_WARNING not in line][-1]
+        for hint, values in [(WIDTH_HINT, "the product|part of"), (WORD_HINT, "b is")]:
+            is_due = re.match(rf"Rejected: at x = -?\d+, ({values})", self.text) is not None
+            assert self.text.count(hint) == is_due == (ending == f"  {hint}")
 
     def verify_warning(self):
         """If check's lines take the magnitude of x, the verdict ends by saying so. No other report does."""
