@@ -1,13 +1,7 @@
 # Notes
 
 ## Open questions
-- Should a bias give the report of the larger addends even where `b` overflows its word? It doesn't,
-  since that would break rule 2. `(x + 1) * 0xffffffff >> 32` is x for every 32-bit x if the 1 is
-  folded into the addend, but `b: u32 = x + 1` overflows at 2^32-1. So such a recipe is rejected if
-  my range has that input, and its widest exact range stops short of it. Code that widens x before
-  it adds can still be checked with the larger addend.
-- Should the size bounds have a line for `b`? They don't, as in the ticket's reports, though `b` is
-  proved to fit.
+None.
 
 ## Rules that must always hold
 1. An accepted recipe, with a bias or without, gives the exactly rounded answer for every input in
@@ -43,8 +37,12 @@
 - Each multiplication and sum, from left to right, has to fit the width of its line's widest variable.
 - A counterexample names the first of these that overflows: the product, part of the product
   (x * multiplier), y before the tie step, part of y, the result, and `b`. Only in a one-bit word can
-  a signed product's tie step overflow, and that's named as the result. A rejection has the hint
-  about `--product-words` for all but y, the result and `b`.
+  a signed product's tie step overflow, and that's named as the result.
+- A rejection's hint is for the value on its first line, and never for one "just past" the widest
+  range. `b` gets the hint about one wider type, y and the result get none, and the others get the
+  one about `--product-words`.
+- An overflow of `b` is a failure even where the larger addends would overflow nothing. The size
+  bounds have no line for `b`.
 - A rejection names `b` only if none of the inputs that were tried fails in another way.
 - Constants that don't fit the machine are rejected with the reason, and no counterexample. With
   `--signed-product`, the last such test is that the multiplier, whole part and addends fit the

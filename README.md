@@ -142,7 +142,7 @@ A bias comes to adding `bias * multiplier` to both addends. Apart from the recip
 is the one for those larger addends, with two exceptions:
 - **`b` has to fit the word's unsigned type,** whatever `--product-words` is. An input at which it
   doesn't is a failure, and the widest exact range stops short of it. If your code widens x before it
-  adds, pass the larger addends instead.
+  adds, pass that type's width as `--word`, as the report says, or else pass the larger addends.
 - **The limits on constants are for those that you gave.** So a bias that's too much for the product
   gets a counterexample, where the larger addend would be said not to fit.
 
@@ -153,6 +153,7 @@ For example:
     Rejected: at x = 255, b is 256, which overflows u8.
       Its widest exact range is 0 <= x <= 254.
       Just past that, at x = 255, b is 256, which overflows u8.
+      If your code works in one wider type, pass its width as --word, with --product-words 1.
 
 ## Multiplying signed inputs as they are
 

@@ -45,18 +45,17 @@ pub table Hint | message: Str {
   word         | "If your code works in one wider type, pass its width as --word, with --product-words 1."
 }
 
-// A counterexample names the first of these that overflows. A wider product gives some more room.
-// b is last, so that a bias fails as the larger addends that it comes to do, wherever they
-// overflow.
-pub table Value | description: Str      | widens_with_product: Bool {
-  input         | "the input"           | false
-  product       | "the product"         | true
-  multiple      | "part of the product" | true
-  scaled        | "y"                   | false
-  whole_term    | "part of y"           | true
-  unstepped     | "part of y"           | true
-  output        | "the result"          | false
-  biased        | "b"                   | false
+// A counterexample names the first of these that overflows. b is last, so that a bias fails as the
+// larger addends that it comes to do, wherever they overflow.
+pub table Value | description: Str      | hint: Hint? {
+  input         | "the input"           | none
+  product       | "the product"         | :product
+  multiple      | "part of the product" | :product
+  scaled        | "y"                   | none
+  whole_term    | "part of y"           | :product
+  unstepped     | "part of y"           | :product
+  output        | "the result"          | none
+  biased        | "b"                   | :word
 }
 
 pub fn Recipe.type_of(self, value: Value) -> IntegerType {

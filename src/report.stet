@@ -6,7 +6,7 @@ import ./listing
 import ./program
 import ./ranges { Range }
 import ./reach { Reach }
-import ./recipe { Hint, Misfit, ProductWords, Recipe }
+import ./recipe { Misfit, ProductWords, Recipe }
 import ./search/search { Sample }
 import ./survey { Problem }
 import ./verdict { Accepted, Counterexample, Verdict }
@@ -112,8 +112,7 @@ fn warnings(recipe: Recipe) -> List<Text> {
 fn refutation(problem: Problem, counterexample: Counterexample, reach: Reach?) -> Text {
   claim if program.takes_magnitude(counterexample.recipe) { result.contains(magnitude_warning) }
 
-  is_too_narrow = counterexample.overflow is some(value) and value.widens_with_product
-  hints: List<Text> = if is_too_narrow { [Hint.product.message] } else { [] }
+  hints: List<Text> = if counterexample.overflow?.hint is some(hint) { [hint.message] } else { [] }
   layout(
     "Rejected: {failure(counterexample)}.",
     extent(problem, reach) + hints + warnings(counterexample.recipe),
