@@ -481,3 +481,15 @@ test "the hints lead to the true verdict on code that works in one wider type" {
 
   expect hinted.all(count => count > 10)
 }
+
+test "the longest word's whole range can be written as a power" {
+  set_time_limit(120s)
+  command = "find 1/7 --round floor --word 65536"
+  expected = outcome("{command} --to 0x{"f".repeat(16_384)}")
+  expect expected.0 == 0 and outcome("{command} --to 2^65536-1") == expected
+}
+
+test "the message for too large an exponent gives the limit" {
+  expect outcome("find 1/7 --to 2^65537 --round floor --word 32") == (2, "")
+  expect Log.lines.any(line => line.contains("65536"))
+}

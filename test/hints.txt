@@ -152,3 +152,7 @@ Recipe (each line is worked out at the width of its widest variable)
       return y
 [exit 1]
 
+$ nodiv check 1/7 --to 2^65536-1 --round floor --word 65536 --multiplier 1 --shift 2^16
+Rejected: the shift has to be less than the product's width. --product-words sets the product's width.
+[exit 1]
+
