@@ -493,3 +493,36 @@ test "the message for too large an exponent gives the limit" {
   expect outcome("find 1/7 --to 2^65537 --round floor --word 32") == (2, "")
   expect Log.lines.any(line => line.contains("65536"))
 }
+
+// A command line with N in place of one number of its fraction, its range or its constants.
+fn with_a_blank() -> Text {
+  arguments = each(
+    "N/7 --to 9 --multiplier 1 --shift 3",
+    "1/N --to 9 --multiplier 1 --shift 3",
+    "1/7 --to 9 --multiplier 1 --shift 3 --from -N",
+    "1/7 --to N --multiplier 1 --shift 3",
+    "1/7 --to 9 --multiplier N --shift 3",
+    "1/7 --to 9 --multiplier 1 --shift N",
+    "1/7 --to 9 --multiplier 1 --shift 3 --bias N",
+    "1/7 --to 9 --multiplier 1 --shift 3 --addend N",
+    "1/7 --to 9 --multiplier 1 --shift 3 --negative-addend N",
+    "1/7 --to 9 --multiplier 1 --shift 3 --whole N",
+    "1/7 --to 9 --multiplier 1 --shift 3 --tie N",
+  )
+  "check {arguments} --round floor --word 8"
+}
+
+test "the largest exponent gives what the same number does in hexadecimal, wherever it is" {
+  set_time_limit(120s)
+  (arguments, base) = (with_a_blank(), each(2, 10))
+  hex = "0x{Integer.from_int(base).pow(65_536).to_radix(16)}"
+  expected = (outcome(arguments.replace("N", hex)), Log.lines)
+  Log.lines.clear()
+  expect (outcome(arguments.replace("N", "{base}^65536")), Log.lines) == expected
+}
+
+test "a larger exponent is a mistake wherever it is, and the message gives the limit" {
+  number = each("2^65537", "10^65537-1", "2^18446744073709551616")
+  expect outcome(with_a_blank().replace("N", number)) == (2, "")
+  expect Log.lines.any(line => line.contains("65536"))
+}

@@ -1,3 +1,5 @@
+import ./words { IntegerType }
+
 test "each way to write a number" {
   (text, expected) = each(
     ("010", "10"),
@@ -39,6 +41,14 @@ test "anything else isn't a number" {
 
 test "a number reads back" (n: Int) {
   expect Number.read("{n}") == Number { value: Integer.from_int(n) }
+}
+
+test "the ends of any word can be written as powers" (bits: WordBits) {
+  unsigned = IntegerType { bits }.range()
+  signed = IntegerType { bits, is_signed: true }.range()
+  expect Number.read("2^{bits}-1")?.value == unsigned.high
+  expect Number.read("-2^{bits - 1}")?.value == signed.low
+  expect Number.read("2^{bits - 1}-1")?.value == signed.high
 }
 
 test "a fraction has both parts, and isn't negative" {
