@@ -62,5 +62,7 @@ None.
 - The widest exact range is the unbroken one around the requested input nearest zero. It isn't
   shown if the recipe fails there. The failures "just past" it may be outside the requested range.
 - A fraction needs its slash, since a bare 10 could mean either a factor or a divisor.
-- A word has at most 65,536 bits, and the exponent in `2^N` or `10^N` is below that, so that a slip
-  can't ask for a number that fills the memory.
+- A word has at most 65,536 bits, and the exponent in `2^N` or `10^N` is at most that, so that a slip
+  can't ask for a number that fills the memory. The message for any unreadable number in the range,
+  the fraction or the constants gives that limit. The shift counts as a constant, and one above 2^56
+  is a mistake in the command line.

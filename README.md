@@ -8,6 +8,9 @@ main.foreign that has to stay beside it.
 
 ## The command line
 
+Numbers may be written as `1_000`, `0xff`, `10^9` or `2^32-1`. The exponent in `2^N` or `10^N` can be
+at most 65536, which is also the most bits that a word can have.
+
 Giving an option that takes a value twice is a mistake, even with the same value. Repeating one that
 takes no value is harmless.
 

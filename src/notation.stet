@@ -5,6 +5,10 @@ import ./recipe { ProductWords }
 import ./scaling { Natural, Positive }
 import ./words { WordBits }
 
+// This reaches the end of the longest word, and keeps a slip from filling the memory.
+const max_exponent = 65_536
+const exponent_limit = "no exponent above {max_exponent}"
+
 // Decimal, or hexadecimal after 0x, with any underscores.
 fn parse_digits(text: Str) -> Integer? {
   (digits, radix) = if text.strip_prefix("0x") is some(hex) { (hex, 16) } else { (text, 10) }
@@ -14,8 +18,9 @@ fn parse_digits(text: Str) -> Integer? {
 fn parse_power(text: Str) -> Integer? {
   (base, rest) = text.cut('^')
   if base != "2" and base != "10" { return none }
-  exponent = try u16.of(try (try rest).to_u64())
-  (try parse_digits(base)).pow(exponent)
+  exponent = try (try rest).to_u64()
+  if exponent > max_exponent { return none }
+  (try parse_digits(base)).pow(Int(exponent))
 }
 
 // Digits, or a power of 2 or 10 with digits added or taken away, as in 2^32-1.
@@ -36,7 +41,7 @@ fn parse_number(text: Str) -> Integer? {
 pub data Number { value: Integer }
 
 pub Number is Shown, FromText {
-  misfit = "must be an integer, such as 1_000, 0xff, -10^9 or 2^32-1"
+  misfit = "must be an integer, such as 1_000, 0xff, -10^9 or 2^32-1, with {exponent_limit}"
   fn text(self) -> Text { "{@value}" }
   fn read(text: Str) -> Number? { Number { value: try parse_number(text) } }
 }
@@ -45,7 +50,9 @@ pub Number is Shown, FromText {
 pub data Constant { value: Natural }
 
 pub Constant is Shown, FromText {
-  misfit = "must be an integer that isn't negative, such as 205, 0xcd or 2^10"
+  misfit =
+    "must be an integer that isn't negative, such as 205, 0xcd or 2^10, with {exponent_limit}"
+
   fn text(self) -> Text { "{@value}" }
   fn read(text: Str) -> Constant? { Constant { value: try Natural.of(try parse_number(text)) } }
 }
@@ -55,7 +62,7 @@ fn parse_count(text: Str) -> Int? { (try parse_number(text)).to_int() }
 pub data Shift { value: Size }
 
 pub Shift is Shown, FromText {
-  misfit = "must be a number of bits, such as 35 or 0x23"
+  misfit = "must be a number of bits, such as 35 or 0x23, up to 2^56 and with {exponent_limit}"
   fn text(self) -> Text { "{@value}" }
   fn read(text: Str) -> Shift? { Shift { value: try Size.of(try parse_count(text)) } }
 }
@@ -79,7 +86,7 @@ pub Words is Shown, FromText {
 pub data Fraction { numerator: Natural, denominator: Positive }
 
 pub Fraction is Shown, FromText {
-  misfit = "must be P/Q, such as 125/3, with P at least 0 and Q at least 1"
+  misfit = "must be P/Q, such as 125/3, with P at least 0 and Q at least 1, and {exponent_limit}"
   fn text(self) -> Text { "{@numerator}/{@denominator}" }
 
   // A bare number is refused, since it could be meant as either a factor or a divisor.

@@ -30,7 +30,7 @@ test "anything else isn't a number" {
       "3^2",
       "2^",
       "2^-1",
-      "2^65536",
+      "2^65537",
       "2^3^4",
       "2^3-",
       "2^3-1-1",
@@ -57,3 +57,6 @@ test "a fraction has both parts, and isn't negative" {
 }
 
 expect Constant.read("-1") is none
+
+// A shift's message gives this limit too.
+expect Shift.read("2^56") is not none and Shift.read("2^56+1") is none

@@ -14,6 +14,7 @@ is_quick() {
 
 failed=0
 is_quick 0 "Just past that" find 1/7 --to 2^65535 --round floor --word 65536
+is_quick 0 "Accepted" find 1/7 --to 2^65536-1 --round floor --word 65536
 is_quick 1 "range is 0 <= x <= 1028." \
   check 1/10 --to 2000 --round floor --word 65536 --multiplier 205 --shift 11
 is_quick 1 "Answers fit as far as" find 10^39000/10^38999+7 --to 2^65535 --round floor --word 65536
