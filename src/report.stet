@@ -124,14 +124,7 @@ fn refutation(problem: Problem, counterexample: Counterexample, reach: Reach?) -
 fn layout(heading: Str, lines: [Text], sections: [Text]) -> Text {
   claim if lines.last() is some(last) { result.contains(last) }
 
-  first = section(heading, lines)
-  text = first + "\n\n" + sections.join("\n\n")
-  prove if lines.last() is some(last) {
-    text.bytes[first.size - last.size..first.size] == last.bytes
-  }
-
-  prove if lines.last() is some(last) { appears_at(text, last, first.size - last.size) }
-  text
+  section(heading, lines) + "\n\n" + sections.join("\n\n")
 }
 
 // Says how far a recipe is exact, if that's known and isn't simply the range that was asked about.
