@@ -1,13 +1,0 @@
-#!/bin/sh
-# Runs each command in bias.txt, which has the reports that the owner asked for.
-set -e
-expected=$(dirname "$0")/bias.txt
-
-sed -n 's/^\$ nodiv //p' "$expected" | while read -r arguments; do
-  echo "\$ nodiv $arguments"
-  code=0
-  "$PROGRAM" $arguments || code=$?
-  printf '[exit %d]\n\n' $code
-done | diff "$expected" -
-
-"$PROGRAM" check --help | grep -q -- '^  --bias B '

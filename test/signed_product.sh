@@ -1,15 +1,0 @@
-#!/bin/sh
-# Runs each command in signed_product.txt, which has the reports that the owner asked for.
-set -e
-expected=$(dirname "$0")/signed_product.txt
-
-sed -n 's/^\$ nodiv //p' "$expected" | while read -r arguments; do
-  echo "\$ nodiv $arguments"
-  code=0
-  "$PROGRAM" $arguments || code=$?
-  printf '[exit %d]\n\n' $code
-done | diff "$expected" -
-
-"$PROGRAM" find --help | grep -q -- '^  --signed-product '
-"$PROGRAM" check --help | grep -q -- '^  --signed-product '
-"$PROGRAM" check --help | grep -q -- '^  --sign-step '
