@@ -252,3 +252,16 @@ $ nodiv check 1/1000 --to 100 --round ceiling --word 8 --multiplier 131 --shift 
 Rejected: the bias has to fit in a word. If your code works in one wider type, pass its width as --word, with --product-words 1.
 [exit 1]
 
+$ nodiv check 1/100 --from -100 --to -1 --round away-from-zero --word 8 --multiplier 1 --shift 8 --bias 200 --product-words 2
+Rejected: at x = -1, the recipe gives 0, but the answer is -1.
+  This verdict is for code that works on |x|. If yours works on x itself, pass --signed-product.
+
+Recipe (each line is worked out at the width of its widest variable)
+  def scale(x: i8) -> i8:
+      n: u8 = abs(x)
+      b: u8 = n + 200
+      t: u16 = b
+      y: u8 = t >> 8
+      return -y if x < 0 else y
+[exit 1]
+

@@ -430,3 +430,7 @@ Recipe (each line is worked out at the width of its widest variable)
       return y
 [exit 1]
 
+$ nodiv check 1/10 --from -1000 --to 1000 --round floor --word 32 --signed-product --multiplier 0xcccccccd --shift 31
+Rejected: each constant has to fit in the product's signed type. --product-words sets the product's width.
+[exit 1]
+
