@@ -47,7 +47,7 @@ pub fn Program.of(recipe: Recipe) -> Program {
   }
 
   steps = operand_steps(recipe) + product_steps(recipe) + [scaled_step(recipe)] + tie_steps(recipe)
-  program = Program { word: recipe.word, steps, restores_sign: takes_magnitude(recipe) }
+  program = Program { word: recipe.word, steps, restores_sign: recipe.takes_magnitude() }
   prove every x in recipe.word.range().low.value()..=recipe.word.range().high.value() {
     follows(program, recipe, x)
   } by {
@@ -57,14 +57,10 @@ pub fn Program.of(recipe: Recipe) -> Program {
   program
 }
 
-pub fn takes_magnitude(recipe: Recipe) -> Bool {
-  recipe.word.is_signed and not recipe.is_signed_product
-}
-
 fn operand_steps(recipe: Recipe) -> List<Step> { magnitude_steps(recipe) + bias_steps(recipe) }
 
 fn magnitude_steps(recipe: Recipe) -> List<Step> {
-  if not takes_magnitude(recipe) { return [] }
+  if not recipe.takes_magnitude() { return [] }
   [:assign(:n, IntegerType { bits: recipe.word.bits }, [:magnitude])]
 }
 
@@ -177,7 +173,7 @@ fn times(name: Name, factor: Natural) -> List<Term> {
 }
 
 fn operand_name(recipe: Recipe) -> Name {
-  if takes_magnitude(recipe) { :n } else { :x }
+  if recipe.takes_magnitude() { :n } else { :x }
 }
 
 fn biased_name(recipe: Recipe) -> Name {

@@ -1,17 +1,18 @@
-// A multiply-and-shift recipe, and what a machine does with it. For an input x, it works out:
+// What a multiply-and-shift recipe means. For an input x, it works out the variables that the user
+// knows as b, t and y, which the code calls biased, product and scaled:
 //
-//     biased  = |x| + bias
-//     product = biased * multiplier + (negative_addend if x < 0 else addend)
-//     scaled  = |x| * whole + (product >> shift)
-//     output  = scaled with the sign of x
+//     b = |x| + bias
+//     t = b * multiplier + (negative_addend if x < 0 else addend)
+//     y = |x| * whole + (t >> shift)
 //
-// If the bits that were shifted out are less than `tie`, scaled is first rounded down to even.
+// If the bits that were shifted out are less than `tie`, y is then rounded down to even. The output
+// is y with the sign of x.
 //
 // A recipe with a signed product multiplies x itself, in signed types. It has no bias, and no sign
 // to restore:
 //
-//     product = x * multiplier + (negative_addend if x < 0 else addend)
-//     scaled  = x * whole + (product >> shift) + (1 if x < 0 else 0)
+//     t = x * multiplier + (negative_addend if x < 0 else addend)
+//     y = x * whole + (t >> shift) + (1 if x < 0 else 0)
 //
 // That last term is the sign step, which is optional.
 import big { Integer, power }
@@ -38,25 +39,20 @@ pub data Recipe {
     is_signed_product or not has_sign_step,
     bias.is_zero() or not is_signed_product
 
-// Which width a rejection asks the user to look at. What has to fit in a word points to the word,
-// even if a third word would make room for it, since the verdict would then be for other code.
-pub table Hint | message: Str {
-  product      | "--product-words sets the product's width."
-  word         | "If your code works in one wider type, pass its width as --word, with --product-words 1."
-}
+// Whether the recipe works on |x|, and so has a sign to restore.
+pub fn Recipe.takes_magnitude(self) -> Bool { @word.is_signed and not @is_signed_product }
 
 // A counterexample names the first of these that overflows. b is last, so that a bias fails as the
 // larger addends that it comes to do, wherever they overflow.
-pub table Value | description: Str      | hint: Hint? {
-  input         | "the input"           | none
-  product       | "the product"         | :product
-  multiple      | "part of the product" | :product
-  scaled        | "y"                   | none
-  whole_term    | "part of y"           | :product
-  unstepped     | "part of y"           | :product
-  output        | "the result"          | none
-  biased        | "b"                   | :word
-}
+pub type Value =
+  | input       // x
+  | product     // t
+  | multiple    // t without its addend
+  | scaled      // y before the tie step
+  | whole_term  // the first term of y
+  | unstepped   // y without its sign step
+  | output      // what the recipe returns
+  | biased      // b
 
 pub fn Recipe.type_of(self, value: Value) -> IntegerType {
   is_signed = @is_signed_product
@@ -213,16 +209,7 @@ pub fn Recipe.first_overflow(self, x: Integer) -> Value? {
 }
 
 // Why a recipe can't be run at all, whatever the input.
-pub table Misfit | hint: Hint | message: Str {
-  long_shift     | :product   | "the shift has to be less than the product's width"
-  short_shift    | :product   | "a three-word product has to be shifted by at least a word"
-  multiplier     | :word      | "the multiplier has to fit in a word, or in two for a three-word product"
-  addend         | :product   | "an addend has to fit in the product"
-  whole          | :word      | "the whole part has to fit in a word"
-  tie            | :product   | "the tie threshold has to fit in the bits that are shifted out, which may be two words at most"
-  signed_type    | :product   | "each constant has to fit in the product's signed type"
-  bias           | :word      | "the bias has to fit in a word"
-}
+pub type Misfit = long_shift | short_shift | multiplier | addend | whole | tie | signed_type | bias
 
 pub spec fn Recipe.fits_machine(self) -> Bool {
   bits = @word.bits

@@ -3,10 +3,9 @@ import big { Integer }
 import ./evidence
 import ./finder { Finding }
 import ./listing
-import ./program
 import ./ranges { Range }
 import ./reach { Reach }
-import ./recipe { Misfit, ProductWords, Recipe }
+import ./recipe { Misfit, ProductWords, Recipe, Value }
 import ./search/search { Sample }
 import ./survey { Problem }
 import ./verdict { Accepted, Counterexample, Verdict }
@@ -90,7 +89,7 @@ pub fn Report.text(self) -> Text {
   match self {
     :accepted(accepted, reach, author) => acceptance(accepted, reach, author)
     :refuted(problem, counterexample, reach) => refutation(problem, counterexample, reach)
-    :misfit(misfit) => "Rejected: {misfit.message}. {misfit.hint.message}"
+    :misfit(misfit) => "Rejected: {broken_limit(misfit)}. {misfit_hint(misfit).message}"
     :answer_overflows(sample, last_fit, word) =>
       "No recipe: the answer for x = {sample.input} is {sample.answer}, which overflows {word}."
         + "\n  Answers fit as far as x = {last_fit}."
@@ -102,20 +101,63 @@ pub fn Report.text(self) -> Text {
   }
 }
 
+table broken_limit(misfit: Misfit) -> Str {
+  :long_shift  => "the shift has to be less than the product's width"
+  :short_shift => "a three-word product has to be shifted by at least a word"
+  :multiplier  => "the multiplier has to fit in a word, or in two for a three-word product"
+  :addend      => "an addend has to fit in the product"
+  :whole       => "the whole part has to fit in a word"
+  :tie         => "the tie threshold has to fit in the bits that are shifted out, which may be two words at most"
+  :signed_type => "each constant has to fit in the product's signed type"
+  :bias        => "the bias has to fit in a word"
+}
+
+table value_name(value: Value) -> Str {
+  :input                    => "the input"
+  :product                  => "the product"
+  :multiple                 => "part of the product"
+  :scaled                   => "y"
+  :whole_term or :unstepped => "part of y"
+  :output                   => "the result"
+  :biased                   => "b"
+}
+
+// Which width a rejection asks the user to look at. What has to fit in a word points to the word,
+// even if a third word would make room for it, since the verdict would then be for other code.
+table Hint      | message: Str {
+  product_width | "--product-words sets the product's width."
+  word_width    | "If your code works in one wider type, pass its width as --word, with --product-words 1."
+}
+
+table misfit_hint(misfit: Misfit) -> Hint {
+  :long_shift or :short_shift or :addend or :tie or :signed_type => :product_width
+  :multiplier or :whole or :bias                                 => :word_width
+}
+
+table overflow_hint(value: Value) -> Hint? {
+  :product or :multiple or :whole_term or :unstepped => :product_width
+  :biased                      => :word_width
+  :input or :scaled or :output => none
+}
+
+fn hints(counterexample: Counterexample) -> List<Text> {
+  value = counterexample.overflow else return []
+  if overflow_hint(value) is some(hint) { [hint.message] } else { [] }
+}
+
 const magnitude_warning =
   "This verdict is for code that works on |x|. If yours works on x itself, pass --signed-product."
 
 fn warnings(recipe: Recipe) -> List<Text> {
-  if program.takes_magnitude(recipe) { [magnitude_warning] } else { [] }
+  if recipe.takes_magnitude() { [magnitude_warning] } else { [] }
 }
 
 fn refutation(problem: Problem, counterexample: Counterexample, reach: Reach?) -> Text {
-  claim if program.takes_magnitude(counterexample.recipe) { result.contains(magnitude_warning) }
+  claim if counterexample.recipe.takes_magnitude() { result.contains(magnitude_warning) }
 
-  hints: List<Text> = if counterexample.overflow?.hint is some(hint) { [hint.message] } else { [] }
   layout(
     "Rejected: {failure(counterexample)}.",
-    extent(problem, reach) + hints + warnings(counterexample.recipe),
+    extent(problem, reach) + hints(counterexample) + warnings(counterexample.recipe),
     [steps(counterexample.recipe)],
   )
 }
@@ -143,14 +185,14 @@ fn failure(counterexample: Counterexample) -> Text {
   Counterexample { scaling, recipe, input, overflow } = counterexample
   "at x = {input}, "
     + if overflow is some(value) {
-      "{value.description} is {recipe.compute(value, input)}, which overflows {recipe.type_of(value)}"
+      "{value_name(value)} is {recipe.compute(value, input)}, which overflows {recipe.type_of(value)}"
     } else {
       "the recipe gives {recipe.compute(:output, input)}, but the answer is {scaling.answer(input)}"
     }
 }
 
 fn acceptance(accepted: Accepted, reach: Reach?, author: Author) -> Text {
-  claim if author == :user and program.takes_magnitude(accepted.recipe) {
+  claim if author == :user and accepted.recipe.takes_magnitude() {
     result.contains(magnitude_warning)
   }
 

@@ -401,7 +401,7 @@ proof fn operand_steps_are_right(recipe: Recipe, x: Int) {
 
 proof fn steps_follow_recipe(program: Program, recipe: Recipe, x: Int) {
   require recipe.fits_machine(), recipe.word.holds(x)
-  require program.word == recipe.word, program.restores_sign == takes_magnitude(recipe)
+  require program.word == recipe.word, program.restores_sign == recipe.takes_magnitude()
   require program.steps
     == operand_steps(recipe) + product_steps(recipe) + [scaled_step(recipe)] + tie_steps(recipe)
   claim follows(program, recipe, x)
