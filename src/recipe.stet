@@ -15,6 +15,11 @@
 //     y = x * whole + (t >> shift) + (1 if x < 0 else 0)
 //
 // That last term is the sign step, which is optional.
+//
+// This file defines those values, for claims to use. Its parts compute them, and say which
+// constants a machine has room for.
+part recipe/compute, recipe/limits
+
 import big { Integer, power }
 import ./scaling { Natural }
 import ./words { IntegerType, Word, two_to }
@@ -138,115 +143,4 @@ pub spec fn Recipe.product_fits(self, x: Int) -> Bool { @fits(:product, x) and @
 
 pub spec fn Recipe.scaled_fits(self, x: Int) -> Bool {
   @fits(:scaled, x) and @fits(:whole_term, x) and @fits(:unstepped, x)
-}
-
-// Works out one of the values exactly, whether or not it fits its type.
-pub fn Recipe.compute(self, value: Value, x: Integer) -> Integer {
-  claim result.value() == @value_at(value, x.value())
-
-  match value {
-    :input => x
-    :biased => @biased(x)
-    :product => @product(x)
-    :multiple => @biased(x).mul(@multiplier)
-    :scaled => @scaled(x)
-    :whole_term => @operand(x).mul(@whole)
-    :unstepped => @unstepped(x)
-    :output => if is_negative(x) and not @is_signed_product { @evened(x).neg() } else { @evened(x) }
-  }
-}
-
-fn is_negative(x: Integer) -> Bool { x.compare(Integer.from_int(0)) < 0 }
-
-fn Recipe.operand(self, x: Integer) -> Integer {
-  claim result.value() == @operand_at(x.value())
-
-  if @is_signed_product { x } else { x.abs() }
-}
-
-fn Recipe.biased(self, x: Integer) -> Integer {
-  claim result.value() == @biased_at(x.value())
-
-  @operand(x).add(@bias)
-}
-
-fn Recipe.product(self, x: Integer) -> Integer {
-  claim result.value() == @product_at(x.value())
-
-  @biased(x).mul(@multiplier).add(if is_negative(x) { @negative_addend } else { @addend })
-}
-
-fn Recipe.unstepped(self, x: Integer) -> Integer {
-  claim result.value() == @unstepped_at(x.value())
-
-  @operand(x).mul(@whole).add(@product(x).shr(@shift))
-}
-
-fn Recipe.scaled(self, x: Integer) -> Integer {
-  claim result.value() == @scaled_at(x.value())
-
-  @unstepped(x).add_int(if @has_sign_step and is_negative(x) { 1 } else { 0 })
-}
-
-fn Recipe.evened(self, x: Integer) -> Integer {
-  claim result.value() == @evened_at(x.value())
-
-  scaled = @scaled(x)
-  product = @product(x)
-  is_tie = product.sub(product.shr(@shift).shl(@shift)).compare(@tie) < 0
-  if is_tie and scaled.magnitude.is_odd() { scaled.sub_int(1) } else { scaled }
-}
-
-pub fn Recipe.first_overflow(self, x: Integer) -> Value? {
-  claim (result is none) == @all_fit(x.value())
-  claim if result is some(value) { not @fits(value, x.value()) }
-
-  for value in Value.all {
-    if not @type_of(value).has(@compute(value, x)) { return value }
-  }
-
-  none
-}
-
-// Why a recipe can't be run at all, whatever the input.
-pub type Misfit = long_shift | short_shift | multiplier | addend | whole | tie | signed_type | bias
-
-pub spec fn Recipe.fits_machine(self) -> Bool {
-  bits = @word.bits
-  @shift < @product_words * bits
-    and (@product_words < 3 or @shift >= bits)
-    and @multiplier.value() < power(2, if @product_words == 3 { 2 * bits } else { bits })
-    and max(@addend.value(), @negative_addend.value()) < power(2, @product_words * bits)
-    and @whole.value() < power(2, bits)
-    and @tie.value() < power(2, @shift)
-    and (@tie.value() == 0 or @shift <= 2 * bits)
-    and (not @is_signed_product or @largest_constant() < power(2, @product_words * bits - 1))
-    and @bias.value() < power(2, bits)
-}
-
-spec fn Recipe.largest_constant(self) -> Int {
-  max(max(@multiplier.value(), @whole.value()), max(@addend.value(), @negative_addend.value()))
-}
-
-pub fn Recipe.misfit(self) -> Misfit? {
-  claim (result is none) == @fits_machine()
-
-  product = IntegerType { bits: @product_words * @word.bits }
-  multiplier = IntegerType { bits: max(1, @product_words - 1) * @word.bits }
-  if @shift >= product.bits { return :long_shift }
-  if @product_words == 3 and @shift < @word.bits { return :short_shift }
-  if not multiplier.has(@multiplier) { return :multiplier }
-  if not product.has(@addend) or not product.has(@negative_addend) { return :addend }
-  if not IntegerType { bits: @word.bits }.has(@whole) { return :whole }
-  if @tie.compare(two_to(@shift)) >= 0 { return :tie }
-  if not @tie.is_zero() and @shift > 2 * @word.bits { return :tie }
-  if @is_signed_product and not @has_constants_in(@type_of(:product)) { return :signed_type }
-  if not IntegerType { bits: @word.bits }.has(@bias) { return :bias }
-  none
-}
-
-fn Recipe.has_constants_in(self, room: IntegerType) -> Bool {
-  claim result == room.holds(@largest_constant())
-
-  room.has(@multiplier) and room.has(@whole) and room.has(@addend) and room.has(@negative_addend)
 }
