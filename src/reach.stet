@@ -9,7 +9,7 @@ import ./recipe { Recipe, Value }
 import ./staircase { Line }
 import ./survey { Problem }
 import ./verdict { Accepted, Counterexample }
-import ./words { two_to }
+import ./words { IntegerType }
 
 // A recipe's widest range, and how it fails just past each end that isn't the end of its word.
 pub data Reach { widest: Accepted, failures: List<Counterexample> }
@@ -104,9 +104,7 @@ fn first_failure(problem: Problem, recipe: Recipe, inputs: Range, toward: End) -
     Range { low, high } = track.magnitudes(inputs)
     (start, stop) = if track.is_negative == (toward == :low) { (low, high) } else { (high, low) }
     var pairs: List<(Line, Line)> = [(track.exact_line(problem.scaling), track.recipe_line(recipe))]
-    for value in values_to_watch(recipe) {
-      pairs.push((zero, overflow(recipe, value, track.is_negative)))
-    }
+    for line in overflow_lines(recipe, track.is_negative) { pairs.push((zero, line)) }
 
     for (a, b) in pairs {
       if Corners.first_difference(a, b, start, stop) is some(n) { failures.push(track.input(n)) }
@@ -117,47 +115,72 @@ fn first_failure(problem: Problem, recipe: Recipe, inputs: Range, toward: End) -
   if toward == :low { in_order.last() } else { in_order.first() }
 }
 
-// With unsigned values, a part overflows no sooner than its sum, and y no sooner than the output.
-fn values_to_watch(recipe: Recipe) -> List<Value> {
-  if not recipe.bias.is_zero() { return [:biased, :product, :output] }
-  if not recipe.is_signed_product { return [:product, :output] }
-  [:product, :multiple, :scaled, :whole_term, :unstepped, :output]
-}
-
-// A line in the input's magnitude, which gives 0 wherever the value fits.
-fn overflow(recipe: Recipe, value: Value, is_negative: Bool) -> Line {
-  nothing = Integer.from_int(0)
-  from_bias = recipe.bias.mul(recipe.multiplier)
-  addend = from_bias.add(if is_negative { recipe.negative_addend } else { recipe.addend })
-  sign_step = if is_negative and recipe.has_sign_step { two_to(recipe.shift) } else { nothing }
-  rise = recipe.whole.shl(recipe.shift).add(recipe.multiplier)
-
-  // The value is (operand * factor + offset) >> shift.
-  (factor, offset, shift) = match value {
-    :biased => (Integer.from_int(1), recipe.bias, 0)
-    :product => (recipe.multiplier, addend, 0)
-    :multiple => (recipe.multiplier, from_bias, 0)
-    :scaled => (rise, addend.add(sign_step), recipe.shift)
-    :whole_term => (recipe.whole, nothing, 0)
-    :unstepped => (rise, addend, recipe.shift)
-    :input => panic("the inputs are all in the word")
-    :output => return output_overflow(recipe, is_negative)
+// Lines in the input's magnitude. From an input where the recipe is right, they all give 0 until it
+// fails, and at an overflow one of them doesn't.
+fn overflow_lines(recipe: Recipe, is_negative: Bool) -> List<Line> {
+  var lines: List<Line> = [output_overflow(recipe, is_negative)]
+  for (value, source) in values_to_watch(recipe) {
+    lines.push(overflow(source, recipe.type_of(value), is_negative))
   }
 
-  room = recipe.type_of(value)
+  lines
+}
+
+// The values that can overflow before the output does. Each comes with a cut-down recipe whose y is
+// that value, so that Formula can give its line.
+fn values_to_watch(recipe: Recipe) -> List<(Value, Recipe)> {
+  zero = Integer.from_int(0)
+  scaled = Recipe { ..recipe, tie: zero }
+  unstepped = Recipe { ..scaled, has_sign_step: false }
+  product = Recipe { ..unstepped, whole: zero, shift: 0 }
+  multiple = Recipe { ..product, addend: zero, negative_addend: zero }
+
+  // A signed value can fall below its type, and be brought back by the next term. So each counts.
+  if recipe.is_signed_product {
+    return [
+      (:product, product),
+      (:multiple, multiple),
+      (:scaled, scaled),
+      (:whole_term, Recipe { ..multiple, multiplier: recipe.whole }),
+      (:unstepped, unstepped),
+    ]
+  }
+
+  // With unsigned values, a part overflows no sooner than its sum, and y no sooner than the output.
+  // Without a bias, b is |x|, which always fits.
+  if recipe.bias.is_zero() { return [(:product, product)] }
+
+  // b has only one word, so it can overflow while the product still fits.
+  [(:product, product), (:biased, Recipe { ..multiple, multiplier: Integer.from_int(1) })]
+}
+
+// A line that gives 0 just where the source's y fits the room. The source has no tie step.
+fn overflow(source: Recipe, room: IntegerType, is_negative: Bool) -> Line {
+  line = Formula.of_recipe(source, is_negative).line
+
+  // For a signed product's negative inputs, that line gives -y, so the room's ends change places.
+  Range { low, high } = room.range()
+  least = if is_negative and source.is_signed_product { high.neg() } else { low }
+
+  // y fits if the line gives one of the 2^bits numbers from `least` up. The new offset lowers each
+  // answer by `least`, so that those start at 0. The new divisor then divides the answer by 2^bits
+  // and rounds down, which leaves 0 for those alone.
   Line {
-    slope: if is_negative and recipe.is_signed_product { factor.neg() } else { factor },
-    offset: offset.sub(room.range().low.shl(shift)),
-    divisor: two_to(room.bits + shift),
+    slope: line.slope,
+    offset: line.offset.sub(least.shl(source.shift)),
+    divisor: line.divisor.shl(room.bits),
   }
 }
 
+// A line that gives 0 while the output's magnitude is from 0 to the most that the word holds. Below
+// 0, the output has the wrong sign, which is a failure too.
 fn output_overflow(recipe: Recipe, is_negative: Bool) -> Line {
   Formula { line, tie } = Formula.of_recipe(recipe, is_negative)
   word = recipe.word.range()
   too_large = (if is_negative { word.low } else { word.high }).abs().add_int(1)
 
-  // The tie step puts off each odd output.
+  // The magnitude gets too large when the line's dividend gets to this, so it's the new divisor.
+  // But the tie step puts off each odd output, until the dividend is larger by `tie`.
   limit = too_large.mul(line.divisor)
   Line { ..line, divisor: if too_large.magnitude.is_odd() { limit.add(tie) } else { limit } }
 }

@@ -176,3 +176,33 @@ test "with a bias, the reach ends at the first failures, even if only b overflow
 
   expect overflows.has_all(Set.of([Value.biased, :product, :scaled]))
 }
+
+test "a watched value's line gives 0 just where that value fits" (
+  multiplier: u8,
+  addend: u8,
+  negative_addend: u8,
+  whole: u8,
+) {
+  plain = Recipe {
+    ..plain_recipe(6, each(1, 2), multiplier % 32, 3),
+    word: IntegerType { bits: 6, is_signed: true },
+    addend: number(addend % 32),
+    negative_addend: number(negative_addend % 32),
+    whole: number(whole % 8),
+    tie: number(1),
+  }
+
+  recipe = each(
+    plain,
+    Recipe { ..plain, bias: number(40) },
+    Recipe { ..plain, is_signed_product: true },
+    Recipe { ..plain, is_signed_product: true, has_sign_step: true },
+  )
+  for (value, source) in values_to_watch(recipe) {
+    room = recipe.type_of(value)
+    for x in -32..32 {
+      answer = overflow(source, room, x < 0).divide(number(x.abs())).quotient
+      expect answer.is_zero() == room.has(recipe.compute(value, number(x)))
+    }
+  }
+}
