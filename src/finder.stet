@@ -1,6 +1,6 @@
 // Finds a recipe. Go derives a candidate, which is then judged just as a user's constants are.
 import big { Integer }
-import ./recipe { ProductWords }
+import ./recipe { ProductWords, Recipe }
 import ./scaling { Scaling }
 import ./search/search { Request, Sample, Search }
 import ./survey { Problem }
@@ -59,15 +59,14 @@ pub fn find(
 ) -> Finding {
   require word.is_signed or not is_signed_product
 
-  // What's found is for the problem and the machine that were asked about.
+  // What's found is for the problem and the machine that were asked about, and has no bias.
   claim if result is :found(accepted) {
     accepted.problem == problem
       and accepted.recipe.word == word
       and accepted.recipe.is_signed_product == is_signed_product
       and accepted.recipe.product_words <= max_product_words
+      and accepted.recipe.bias.is_zero()
   }
-
-  claim if result is :found(accepted) { accepted.recipe.bias.is_zero() }
 
   claim if result is :answer_overflows(sample, last_fit) {
     shows_overflow(problem, word, sample, last_fit)
@@ -93,40 +92,55 @@ pub fn find(
     }
   }
 
-  scaling = problem.scaling
-
-  // The corners of an answer's halves pin down any recipe, with a tie step or without.
-  inputs = problem.decisive_inputs(problem.survey(has_ties: true))
-  samples = inputs.map(input => Sample { input, answer: scaling.answer(input) })
-  for input in [problem.range.high, problem.range.low] {
-    answer = scaling.answer(input)
-    if not word.has(answer) {
-      return :answer_overflows(Sample { input, answer }, last_input_that_fits(scaling, word, input))
-    }
+  if overflowing_end(problem, word) is some(end) {
+    return :answer_overflows(end, last_input_that_fits(problem.scaling, word, end.input))
   }
 
-  whole = Scaling { ..scaling, rounding: :floor }.answer(Integer.from_int(1))
+  var request = Request {
+    samples: decisive_samples(problem),
+    word,
+    product_words: 1,
+    allows_tie_step: false,
+    is_signed_product,
+    whole: Scaling { ..problem.scaling, rounding: :floor }.answer(Integer.from_int(1)),
+  }
+
   for allows_tie_step in [false, true] {
     for product_words in 1..=max_product_words {
-      candidate = Search.derive(Request {
-        samples,
-        word,
-        product_words,
-        allows_tie_step,
-        is_signed_product,
-        whole,
-      }) else continue
-
-      if candidate.word != word or candidate.product_words != product_words { return :unproved }
-      if candidate.is_signed_product != is_signed_product { return :unproved }
-      if not candidate.bias.is_zero() { return :unproved }
-      if not allows_tie_step and not candidate.tie.is_zero() { return :unproved }
+      request = Request { ..request, product_words, allows_tie_step }
+      candidate = Search.derive(request) else continue
+      if not is_as_requested(candidate, request) { return :unproved }
       :accepted(accepted) = verdict.judge(problem, candidate) else return :unproved
       return :found(accepted)
     }
   }
 
   :nothing
+}
+
+// An end of the range whose answer doesn't fit the word. If both fit, so do all those between them.
+fn overflowing_end(problem: Problem, word: Word) -> Sample? {
+  for input in [problem.range.high, problem.range.low] {
+    answer = problem.scaling.answer(input)
+    if not word.has(answer) { return Sample { input, answer } }
+  }
+
+  none
+}
+
+// The corners of an answer's halves pin down any recipe, with a tie step or without.
+fn decisive_samples(problem: Problem) -> List<Sample> {
+  inputs = problem.decisive_inputs(problem.survey(has_ties: true))
+  inputs.map(input => Sample { input, answer: problem.scaling.answer(input) })
+}
+
+// Go isn't trusted to keep to the kind of recipe that it was asked for, which never has a bias.
+fn is_as_requested(candidate: Recipe, request: Request) -> Bool {
+  candidate.word == request.word
+    and candidate.product_words == request.product_words
+    and candidate.is_signed_product == request.is_signed_product
+    and candidate.bias.is_zero()
+    and (request.allows_tie_step or candidate.tie.is_zero())
 }
 
 // The last one on the way from zero to an input whose answer overflows.

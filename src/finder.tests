@@ -3,7 +3,6 @@ import ./helpers { between, number, plain_recipe, problem_of, signed_recipe }
 import ./model
 import ./preference { Rank, rank }
 import ./ranges { Range }
-import ./recipe { Recipe }
 import ./scaling { Rounding }
 import ./signed_preference
 import ./words { IntegerType }
