@@ -3,10 +3,10 @@ import big { Integer, Nat }
 import system
 import ./recipe { ProductWords }
 import ./scaling { Natural, Positive }
-import ./words { WordBits }
+import ./words { WordBits, max_word_bits }
 
 // This reaches the end of the longest word, and keeps a slip from filling the memory.
-const max_exponent = 65_536
+const max_exponent = max_word_bits
 const exponent_limit = "no exponent above {max_exponent}"
 
 // Decimal, or hexadecimal after 0x, with any underscores.
@@ -70,7 +70,7 @@ pub Shift is Shown, FromText {
 pub data Bits { value: WordBits }
 
 pub Bits is Shown, FromText {
-  misfit = "must be an integer from 1 to 65536"
+  misfit = "must be an integer from 1 to {max_word_bits}"
   fn text(self) -> Text { "{@value}" }
   fn read(text: Str) -> Bits? { Bits { value: try WordBits.of(try parse_count(text)) } }
 }

@@ -2,12 +2,15 @@
 import big { Integer, power }
 import ./ranges { Range }
 
-pub type WordBits = Int where 1 <= it <= 65_536
+// --help spells this out, in a comment in main.stet. test/help.sh checks that the two agree.
+pub const max_word_bits = 65_536
+
+pub type WordBits = Int where 1 <= it <= max_word_bits
 
 // An integer type such as u64 or i32. A signed one is in two's complement.
 pub data IntegerType { bits: Size, is_signed: Bool = false } where bits >= 1
 
-pub type Word = IntegerType where it.bits <= 65_536
+pub type Word = IntegerType where it.bits <= max_word_bits
 
 pub IntegerType is Shown {
   fn text(self) -> Text {
