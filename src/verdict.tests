@@ -1,5 +1,6 @@
 import random
 import ./corners/corners { Corners }
+import ./draw { Spread }
 import ./helpers { between, line_of, number, plain_recipe, problem_of, signed_recipe }
 import ./model
 import ./scaling { Rounding }
@@ -21,80 +22,6 @@ test "right answers aren't enough if the product overflows" {
     and found.overflow == :product
 }
 
-// Constants near the ideal ones, so that many are right and many only just wrong.
-fn near_miss(edit rng: random.Rng, numerator: Int, denominator: Int) -> Recipe {
-  shift = rng.below(8)
-  whole = rng.below(numerator / denominator + 1)
-  multiplier = ((numerator - whole * denominator) << shift) / denominator + rng.below(2)
-  Recipe {
-    word: IntegerType { bits: 9, is_signed: rng.below(4) > 0 },
-    product_words: 1 + rng.below(2),
-    multiplier: number(multiplier),
-    shift,
-    addend: number(rng.below(1 << shift)),
-    negative_addend: number(rng.below(1 << shift)),
-    whole: number(whole),
-    tie: number(if rng.below(3) == 0 { rng.below(1 << shift) / denominator } else { 0 }),
-  }
-}
-
-test "the verdict is the one that trying every input gives" {
-  rounding = each(Rounding.all)
-  var rng = random.new(1), accepted = 0, refuted = 0
-  for _ in 0..3000 {
-    denominator = 1 + rng.below(12)
-    numerator = rng.below(3 * denominator)
-    low = rng.below(60) - 30
-    problem = problem_of(numerator, denominator, rounding, low, low + rng.below(40))
-    recipe = near_miss(edit rng, numerator, denominator)
-    failures = model.failures(problem, recipe)
-    verdict = judge(problem, recipe)
-    if failures.is_empty() {
-      expect verdict is :accepted(_)
-      accepted += 1
-    } else {
-      expect verdict is :refuted(found) and failures.has(model.small(found.input))
-      refuted += 1
-    }
-  }
-
-  expect accepted > 200 and refuted > 200
-}
-
-test "so is the verdict on a signed product, in words that are small enough to overflow" {
-  set_time_limit(120s)
-  rounding = each(Rounding.all)
-  var rng = random.new(6), accepted = 0, overflows = Set<Value>()
-  for _ in 0..4000 {
-    denominator = 1 + rng.below(6)
-    numerator = rng.below(3 * denominator)
-    word = IntegerType { bits: 1 + rng.below(7), is_signed: true }
-    recipe = Recipe {
-      ..near_miss(edit rng, numerator, denominator),
-      word,
-      product_words: 1 + rng.below(3),
-      is_signed_product: true,
-      has_sign_step: rng.below(2) == 0,
-    }
-
-    if recipe.misfit() is not none { continue }
-    low = -rng.below(1 + (1 << (word.bits - 1)))
-    high = low + rng.below(min(1 << rng.below(7), (1 << (word.bits - 1)) - low))
-    problem = problem_of(numerator, denominator, rounding, low, high)
-    failures = model.failures(problem, recipe)
-    verdict = judge(problem, recipe)
-    if failures.is_empty() {
-      expect verdict is :accepted(_)
-      accepted += 1
-    } else {
-      expect verdict is :refuted(found) and failures.has(model.small(found.input))
-      if verdict is :refuted(refuted) and refuted.overflow is some(value) { overflows.add(value) }
-    }
-  }
-
-  expect accepted > 200 and overflows.has_all(Set.of([Value.product, :multiple, :scaled]))
-}
-
 test "a signed product isn't accepted if only part of a line overflows" {
   // -43 * 3 is one too low for the word, until the sign step.
   recipe = Recipe { ..signed_recipe(8, 1, 1, 0), whole: number(2), has_sign_step: true }
@@ -103,39 +30,6 @@ test "a signed product isn't accepted if only part of a line overflows" {
   expect judge(problem, recipe) is :refuted(found)
     and found.input == number(-43)
     and found.overflow == :unstepped
-}
-
-test "the verdict on a bias is the one that trying every input gives, even if only b overflows" {
-  set_time_limit(120s)
-  rounding = each(Rounding.all)
-  var rng = random.new(8), accepted = 0, overflows = Set<Value>()
-  for _ in 0..3000 {
-    denominator = 2 + rng.below(12)
-    numerator = rng.below(2 * denominator)
-    word = IntegerType { bits: 1 + rng.below(6), is_signed: rng.below(2) == 0 }
-    recipe = Recipe {
-      ..near_miss(edit rng, numerator, denominator),
-      word,
-      product_words: 1 + rng.below(3),
-      bias: number(1 + rng.below(denominator)),
-    }
-
-    if recipe.misfit() is not none { continue }
-    low = model.small(word.range().low) + rng.below(1 << word.bits)
-    high = min(low + rng.below(1 << rng.below(7)), model.small(word.range().high))
-    problem = problem_of(numerator, denominator, rounding, low, high)
-    failures = model.failures(problem, recipe)
-    verdict = judge(problem, recipe)
-    if failures.is_empty() {
-      expect verdict is :accepted(_)
-      accepted += 1
-    } else {
-      expect verdict is :refuted(found) and failures.has(model.small(found.input))
-      if verdict is :refuted(refuted) and refuted.overflow is some(value) { overflows.add(value) }
-    }
-  }
-
-  expect accepted > 50 and overflows.has_all(Set.of([Value.biased, :product, :scaled]))
 }
 
 test "a bias isn't accepted where b overflows, though the larger addend is" {
@@ -184,4 +78,81 @@ test "a failure outside the range isn't a counterexample" {
   })
 
   expect judge(problem_of(1, 10, :floor, 0, 1028), plain_recipe(32, 1, 205, 11)) is :undecided
+}
+
+// How often each verdict has come up, so that a test can't pass without meeting the rare ones.
+data Tally { accepted: Int = 0, refuted: Int = 0, overflows: Set<Value> = Set() }
+
+// Expects the verdict that trying every input gives, and counts it.
+fn Tally.compare_with_model(edit self, problem: Problem, recipe: Recipe) {
+  failures = model.failures(problem, recipe)
+  verdict = judge(problem, recipe)
+  if failures.is_empty() {
+    expect verdict is :accepted(_)
+    @accepted += 1
+  } else {
+    expect verdict is :refuted(found) and failures.has(model.small(found.input))
+    @refuted += 1
+    if verdict is :refuted(refuted) and refuted.overflow is some(value) { @overflows.add(value) }
+  }
+}
+
+const spread = Spread { max_shift: 7, splits_whole: true }
+
+// This word has room for all these constants, so most failures are wrong answers.
+test "the verdict on a plain recipe is the one that trying every input gives" {
+  rounding = each(Rounding.all)
+  var rng = random.new(1), tally = Tally {}
+  for _ in 0..3000 {
+    scaling = draw.fraction(edit rng, rounding, denominators: (1, 12), below: 3)
+    word = IntegerType { bits: 9, is_signed: rng.below(4) > 0 }
+    recipe = draw.near_miss(edit rng, scaling, word, Spread { ..spread, max_product_words: 2 })
+    low = rng.below(60) - 30
+    tally.compare_with_model(Problem { scaling, range: between(low, low + rng.below(40)) }, recipe)
+  }
+
+  expect tally.accepted > 200 and tally.refuted > 200
+}
+
+// These words are small enough to overflow. Only a negative input can overflow just part of a line,
+// so no range starts above zero.
+test "the verdict on a signed product is the one that trying every input gives" {
+  set_time_limit(120s)
+  rounding = each(Rounding.all)
+  var rng = random.new(6), tally = Tally {}
+  for _ in 0..4000 {
+    scaling = draw.fraction(edit rng, rounding, denominators: (1, 6), below: 3)
+    word = draw.signed_word(edit rng, max_bits: 7)
+    constants = draw.near_miss(edit rng, scaling, word, spread)
+    recipe = draw.with_signed_product(edit rng, constants)
+    if recipe.misfit() is not none { continue }
+
+    half = 1 << (word.bits - 1)
+    low = draw.int(edit rng, -half, 0)
+    high = low + rng.below(min(1 << rng.below(7), half - low))
+    tally.compare_with_model(Problem { scaling, range: between(low, high) }, recipe)
+  }
+
+  expect tally.accepted > 200
+    and tally.overflows.has_all(Set.of([Value.product, :multiple, :scaled]))
+}
+
+// b overflows only near the end of a word, so these ranges often run up to it.
+test "the verdict on a bias is the one that trying every input gives, even if only b overflows" {
+  set_time_limit(120s)
+  rounding = each(Rounding.all)
+  var rng = random.new(8), tally = Tally {}
+  for _ in 0..3000 {
+    scaling = draw.fraction(edit rng, rounding, denominators: (2, 13), below: 2)
+    word = draw.word(edit rng, max_bits: 6)
+    constants = draw.near_miss(edit rng, scaling, word, spread)
+    recipe = draw.with_bias(edit rng, constants, scaling)
+    if recipe.misfit() is not none { continue }
+
+    low = draw.input(edit rng, word)
+    high = min(low + rng.below(1 << rng.below(7)), model.small(word.range().high))
+    tally.compare_with_model(Problem { scaling, range: between(low, high) }, recipe)
+  }
+
+  expect tally.accepted > 50 and tally.overflows.has_all(Set.of([Value.biased, :product, :scaled]))
 }
