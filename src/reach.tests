@@ -1,9 +1,10 @@
 import random
 import ./corners/corners { Corners }
+import ./draw { Spread }
 import ./finder
 import ./helpers { between, number, plain_recipe, problem_of, signed_recipe }
 import ./model
-import ./scaling { Rounding }
+import ./scaling { Rounding, Scaling }
 import ./words { IntegerType }
 
 test "the reach is the same whether the range asked for is inside it or not" {
@@ -50,70 +51,6 @@ test "the reach takes a few surveys, however long the word is" (
   expect Corners.locate.calls.size - earlier <= 8
 }
 
-test "any constants that are right at the start have a reach, whichever way they then fail" {
-  rounding = each(Rounding.all)
-  var rng = random.new(4), measured = 0
-  for _ in 0..1500 {
-    word = IntegerType { bits: 1 + rng.below(6), is_signed: rng.below(3) > 0 }
-    denominator = 1 + rng.below(8)
-    numerator = rng.below(2 * denominator)
-    shift = rng.below(word.bits)
-    recipe = Recipe {
-      word,
-      product_words: 1 + rng.below(2),
-      multiplier: number(((numerator % denominator) << shift) / denominator + rng.below(2)),
-      shift,
-      addend: number(rng.below(1 << shift)),
-      negative_addend: number(rng.below(1 << shift)),
-      whole: number(numerator / denominator),
-      tie: number(rng.below(1 << shift) / denominator),
-    }
-
-    start = model.small(word.range().low) + rng.below(1 << word.bits)
-    problem = problem_of(numerator, denominator, rounding, start, start)
-    is_right = model.failures(problem, recipe).is_empty()
-    expect (measure(problem, recipe) is not none) == is_right
-    if is_right { measured += 1 }
-  }
-
-  expect measured > 300
-}
-
-test "a signed product's reach ends at its first failures, of whatever kind" {
-  set_time_limit(120s)
-  rounding = each(Rounding.all)
-  var rng = random.new(7), overflows = Set<Value>()
-  for _ in 0..1500 {
-    bits = 1 + rng.below(6)
-    denominator = 1 + rng.below(8)
-    numerator = rng.below(4 * denominator)
-    shift = rng.below(bits + 1)
-    multiplier = ((numerator % denominator) << shift) / denominator + rng.below(2)
-    recipe = Recipe {
-      ..signed_recipe(bits, 1 + rng.below(3), multiplier, shift),
-      addend: number(rng.below(1 << shift)),
-      negative_addend: number(rng.below(1 << shift)),
-      whole: number(numerator / denominator),
-      tie: number(rng.below(1 << shift) / denominator),
-      has_sign_step: rng.below(2) == 0,
-    }
-
-    if recipe.misfit() is not none { continue }
-    start = rng.below(1 << bits) - (1 << (bits - 1))
-    problem = problem_of(numerator, denominator, rounding, start, start)
-    failures = model.failures(Problem { ..problem, range: recipe.word.range() }, recipe)
-    found = measure(problem, recipe)
-    expect (found is none) == failures.has(start)
-
-    reach = found else continue
-    nearest = [failures.filter(x => x < start).max(), failures.filter(x => x > start).min()]
-    expect reach.failures.map(failure => model.small(failure.input)) == nearest.filter_map(x => x)
-    overflows.extend(reach.failures.filter_map(failure => failure.overflow))
-  }
-
-  expect overflows.has_all(Set.of([Value.product, :multiple, :scaled]))
-}
-
 test "the reach stops where only part of y, or the tie step, overflows" {
   triple = Recipe { ..signed_recipe(8, 1, 0, 0), whole: number(3) }
   (recipe, problem, input, value) = each(
@@ -139,42 +76,6 @@ test "the reach stops where only part of y, or the tie step, overflows" {
   expect measure(problem, recipe) is some(reach)
     and reach.failures[0].input == number(input)
     and reach.failures[0].overflow == value
-}
-
-test "with a bias, the reach ends at the first failures, even if only b overflows there" {
-  set_time_limit(120s)
-  rounding = each(Rounding.all)
-  var rng = random.new(9), overflows = Set<Value>()
-  for _ in 0..2500 {
-    word = IntegerType { bits: 1 + rng.below(6), is_signed: rng.below(2) == 0 }
-    denominator = 2 + rng.below(12)
-    numerator = rng.below(4 * denominator)
-    shift = rng.below(2 * word.bits)
-    multiplier = ((numerator % denominator) << shift) / denominator + rng.below(2)
-    recipe = Recipe {
-      ..plain_recipe(word.bits, 1 + rng.below(3), multiplier, shift),
-      word,
-      addend: number(rng.below(1 << shift) / denominator),
-      negative_addend: number(rng.below(1 << shift) / denominator),
-      whole: number(numerator / denominator),
-      tie: number(if rng.below(3) == 0 { rng.below(1 << shift) / denominator } else { 0 }),
-      bias: number(if rng.below(2) == 0 { 1 } else { 1 + rng.below(denominator) }),
-    }
-
-    if recipe.misfit() is not none { continue }
-    start = model.small(word.range().low) + rng.below(1 << word.bits)
-    problem = problem_of(numerator, denominator, rounding, start, start)
-    failures = model.failures(Problem { ..problem, range: word.range() }, recipe)
-    found = measure(problem, recipe)
-    expect (found is none) == failures.has(start)
-
-    reach = found else continue
-    nearest = [failures.filter(x => x < start).max(), failures.filter(x => x > start).min()]
-    expect reach.failures.map(failure => model.small(failure.input)) == nearest.filter_map(x => x)
-    overflows.extend(reach.failures.filter_map(failure => failure.overflow))
-  }
-
-  expect overflows.has_all(Set.of([Value.biased, :product, :scaled]))
 }
 
 test "a watched value's line gives 0 just where that value fits" (
@@ -205,4 +106,80 @@ test "a watched value's line gives 0 just where that value fits" (
       expect answer.is_zero() == room.has(recipe.compute(value, number(x)))
     }
   }
+}
+
+// How many recipes had a reach, and which overflows ended them, so that a test can't pass without
+// meeting the rare ones.
+data Tally { measured: Int = 0, overflows: Set<Value> = Set() }
+
+// Expects a reach just if the recipe is right at the start, and that it ends at the nearest
+// failures that trying every input finds.
+fn Tally.compare_with_model(edit self, scaling: Scaling, recipe: Recipe, start: Int) {
+  failures = model.failures(Problem { scaling, range: recipe.word.range() }, recipe)
+  found = measure(Problem { scaling, range: between(start, start) }, recipe)
+  expect (found is none) == failures.has(start)
+
+  reach = found else return
+  nearest = [failures.filter(x => x < start).max(), failures.filter(x => x > start).min()]
+  expect reach.failures.map(failure => model.small(failure.input)) == nearest.filter_map(x => x)
+  @measured += 1
+  @overflows.extend(reach.failures.filter_map(failure => failure.overflow))
+}
+
+// With a shift that's shorter than the word, all these constants fit the machine.
+test "a plain recipe's reach ends at its first failures, of whatever kind" {
+  set_time_limit(120s)
+  rounding = each(Rounding.all)
+  var rng = random.new(4), tally = Tally {}
+  for _ in 0..1500 {
+    scaling = draw.fraction(edit rng, rounding, denominators: (1, 8), below: 2)
+    word = IntegerType { bits: draw.int(edit rng, 1, 6), is_signed: rng.below(3) > 0 }
+    spread = Spread { max_shift: word.bits - 1, max_product_words: 2, tie_odds: 1 }
+    recipe = draw.near_miss(edit rng, scaling, word, spread)
+    tally.compare_with_model(scaling, recipe, start: draw.input(edit rng, word))
+  }
+
+  expect tally.measured > 300
+}
+
+// Larger fractions overflow y sooner, and a three-word product needs a shift of a whole word.
+test "a signed product's reach ends at its first failures, of whatever kind" {
+  set_time_limit(120s)
+  rounding = each(Rounding.all)
+  var rng = random.new(7), tally = Tally {}
+  for _ in 0..1500 {
+    scaling = draw.fraction(edit rng, rounding, denominators: (1, 8), below: 4)
+    word = draw.signed_word(edit rng, max_bits: 6)
+    spread = Spread { max_shift: word.bits, tie_odds: 1 }
+    constants = draw.near_miss(edit rng, scaling, word, spread)
+    recipe = draw.with_signed_product(edit rng, constants)
+    if recipe.misfit() is not none { continue }
+    tally.compare_with_model(scaling, recipe, start: draw.input(edit rng, word))
+  }
+
+  expect tally.overflows.has_all(Set.of([Value.product, :multiple, :scaled]))
+}
+
+// To fail first at b, a recipe has to be right up to the end of its word. That's likeliest with a
+// long shift, small addends and a bias of 1.
+test "a bias's reach ends at its first failures, even if only b overflows there" {
+  set_time_limit(120s)
+  rounding = each(Rounding.all)
+  var rng = random.new(9), tally = Tally {}
+  for _ in 0..2500 {
+    scaling = draw.fraction(edit rng, rounding, denominators: (2, 13), below: 4)
+    word = draw.word(edit rng, max_bits: 6)
+    spread = Spread { max_shift: 2 * word.bits - 1, has_small_addends: true }
+    constants = draw.near_miss(edit rng, scaling, word, spread)
+    recipe = if rng.below(2) == 0 {
+      Recipe { ..constants, bias: number(1) }
+    } else {
+      draw.with_bias(edit rng, constants, scaling)
+    }
+
+    if recipe.misfit() is not none { continue }
+    tally.compare_with_model(scaling, recipe, start: draw.input(edit rng, word))
+  }
+
+  expect tally.overflows.has_all(Set.of([Value.biased, :product, :scaled]))
 }
