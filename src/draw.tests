@@ -1,9 +1,11 @@
-// Draws small fractions, words and recipes, for the tests that compare the program with a model.
+// Draws small words, problems and recipes, for the tests that compare the program with a model.
 import random { Rng }
-import ./helpers { number }
+import ./helpers { between, number }
 import ./model
+import ./ranges { Range }
 import ./recipe { ProductWords, Recipe }
 import ./scaling { Rounding, Scaling }
+import ./survey { Problem }
 import ./words { IntegerType, Word }
 
 // Includes both ends.
@@ -19,6 +21,24 @@ pub fn signed_word(edit rng: Rng, max_bits: Int) -> Word {
 
 pub fn input(edit rng: Rng, word: Word) -> Int {
   int(edit rng, model.small(word.range().low), model.small(word.range().high))
+}
+
+// Each end is at its limit half the time, since that's where recipes are hardest to find.
+pub fn range_within(edit rng: Rng, least: Int, most: Int) -> Range {
+  low = if rng.below(2) == 0 { least } else { int(edit rng, least, most) }
+  between(low, if rng.below(2) == 0 { most } else { int(edit rng, low, most) })
+}
+
+// A problem whose inputs and answers all fit the word.
+pub fn solvable_problem(edit rng: Rng, rounding: Rounding, word: Word) -> Problem {
+  denominator = 1 + rng.below(2 << rng.below(8))
+  numerator = rng.below((1 + rng.below(3)) * denominator)
+  least = model.small(word.range().low) * denominator / max(numerator, denominator)
+  most = model.small(word.range().high) * denominator / max(numerator, denominator)
+  Problem {
+    scaling: Scaling { numerator: number(numerator), denominator: number(denominator), rounding },
+    range: range_within(edit rng, least, most),
+  }
 }
 
 // A fraction that's less than `below`, with a denominator between those two.

@@ -1,4 +1,5 @@
 import random
+import ./draw
 import ./helpers { between, number, plain_recipe, problem_of, signed_recipe }
 import ./model
 import ./preference { Rank, rank }
@@ -18,11 +19,11 @@ test "if the answers fit, a recipe is found, and is right for every input" {
   rounding = each(Rounding.all)
   var rng = random.new(2), found = 0
   for _ in 0..1000 {
-    word = IntegerType { bits: 1 + rng.below(8), is_signed: rng.below(2) == 0 }
+    word = draw.word(edit rng, max_bits: 8)
     least = model.small(word.range().low)
     most = model.small(word.range().high)
-    low = if rng.below(2) == 0 { least } else { least + rng.below(most - least + 1) }
-    high = if rng.below(2) == 0 { most } else { low + rng.below(most - low + 1) }
+    range = draw.range_within(edit rng, least, most)
+    (low, high) = (model.small(range.low), model.small(range.high))
     denominator = 1 + rng.below(2 << rng.below(12))
     problem = problem_of(rng.below(2 * denominator + 3), denominator, rounding, low, high)
     answers = [low, high].map(x => model.answer(problem.scaling, x))
@@ -116,7 +117,7 @@ test "the search misses no one-word recipe, and gives the simplest" {
   expect found_rank(problem, word, 1) == best_one_word_rank(problem, word)
 }
 
-test "that holds for every rule, with negative inputs, and for fractions above one" {
+test "the search gives the simplest one-word recipe for any rule, sign and size of fraction" {
   set_time_limit(120s)
   rounding = each(Rounding.all)
   word = IntegerType { bits: 5, is_signed: true }
@@ -163,15 +164,7 @@ test "find gives the preferred recipe among all the widths that it may use" {
   var rng = random.new(4)
   for _ in 0..200 {
     word = IntegerType { bits: 2 + rng.below(5), is_signed: rng.below(2) == 0 }
-    denominator = 1 + rng.below(2 << rng.below(8))
-    numerator = rng.below((1 + rng.below(3)) * denominator)
-
-    // The answers fit the word between these.
-    least = model.small(word.range().low) * denominator / max(numerator, denominator)
-    most = model.small(word.range().high) * denominator / max(numerator, denominator)
-    low = if rng.below(2) == 0 { least } else { least + rng.below(most - least + 1) }
-    high = if rng.below(2) == 0 { most } else { low + rng.below(most - low + 1) }
-    expect_preferred_recipes(problem_of(numerator, denominator, rounding, low, high), word)
+    expect_preferred_recipes(draw.solvable_problem(edit rng, rounding, word), word)
   }
 }
 
@@ -231,17 +224,8 @@ test "with a signed product, find gives the preferred recipe, down to its consta
   rounding = each(Rounding.all)
   var rng = random.new(8)
   for _ in 0..150 {
-    bits = 1 + rng.below(6)
-    denominator = 1 + rng.below(2 << rng.below(8))
-    numerator = rng.below((1 + rng.below(3)) * denominator)
-
-    // The answers fit the word between these.
-    half = 1 << (bits - 1)
-    least = -half * denominator / max(numerator, denominator)
-    most = (half - 1) * denominator / max(numerator, denominator)
-    low = if rng.below(2) == 0 { least } else { least + rng.below(most - least + 1) }
-    high = if rng.below(2) == 0 { most } else { low + rng.below(most - low + 1) }
-    expect_preferred_signed_recipes(problem_of(numerator, denominator, rounding, low, high), bits)
+    word = draw.signed_word(edit rng, max_bits: 6)
+    expect_preferred_signed_recipes(draw.solvable_problem(edit rng, rounding, word), word.bits)
   }
 }
 

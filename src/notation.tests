@@ -14,7 +14,7 @@ test "each way to write a number" {
   expect Number.read(text) is some(number) and "{number}" == expected
 }
 
-test "anything else isn't a number" {
+test "text that's malformed, or has too large an exponent, isn't a number" {
   expect Number.read(
     each(
       "",
