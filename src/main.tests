@@ -8,14 +8,66 @@ import ./staircase { Staircase }
 
 with Env = FakeEnv.new(), Log = FakeLog.new(), Stdout, Console = FakeStdout.new()
 
-fn nodiv(arguments: Str) -> u8 {
+const check_tenth = "check 1/10 --round floor --multiplier 205 --shift 11"
+
+const width_hint = "--product-words sets the product's width."
+
+const word_hint =
+  "If your code works in one wider type, pass its width as --word, with --product-words 1."
+
+data Outcome { code: u8, report: Text, log: List<Text> }
+
+// Every test runs its commands through this, and gets what that one run printed.
+fn nodiv(arguments: Str) -> Outcome {
+  Stdout.out.clear()
+  Log.lines.clear()
   Env.arguments = arguments.words().map(word => "{word}")
-  main()
+  code = main()
+  Outcome { code, report: Stdout.out.utf8_lossy(), log: Log.lines }
+}
+
+fn Outcome.expect_report(self, code: Int, start: Str) {
+  expect @code == code and @report.starts_with(start)
+}
+
+fn Outcome.expect_mistake(self, message: Str) {
+  expect @code == 2 and @report == "" and @log.any(line => line.contains(message))
+}
+
+fn Outcome.sections(self) -> List<Text> { @report.split_text("\n\n").map(part => "{part}") }
+
+fn Outcome.without_recipe(self) -> List<Text> {
+  @sections().filter(section => not section.starts_with("Recipe"))
+}
+
+// The body of the recipe, which has to have been accepted.
+fn Outcome.accepted_lines(self) -> List<Text> {
+  expect @code == 0
+  @sections()[1].lines()[2..].map(line => "{line.trim()}")
+}
+
+// A command line with N in place of one number of its fraction, its range or its constants.
+fn with_a_blank() -> Text {
+  arguments = each(
+    "N/7 --to 9 --multiplier 1 --shift 3",
+    "1/N --to 9 --multiplier 1 --shift 3",
+    "1/7 --to 9 --multiplier 1 --shift 3 --from -N",
+    "1/7 --to N --multiplier 1 --shift 3",
+    "1/7 --to 9 --multiplier N --shift 3",
+    "1/7 --to 9 --multiplier 1 --shift N",
+    "1/7 --to 9 --multiplier 1 --shift 3 --bias N",
+    "1/7 --to 9 --multiplier 1 --shift 3 --addend N",
+    "1/7 --to 9 --multiplier 1 --shift 3 --negative-addend N",
+    "1/7 --to 9 --multiplier 1 --shift 3 --whole N",
+    "1/7 --to 9 --multiplier 1 --shift 3 --tie N",
+  )
+  "check {arguments} --round floor --word 8"
 }
 
 test "find prints a recipe" {
-  expect nodiv("find 1/10 --to 2^32-1 --round floor --word 32") == 0
-  expect Stdout.out.contains("t: u64 = x * 0xcccccccd\n      y: u32 = t >> 35\n")
+  outcome = nodiv("find 1/10 --to 2^32-1 --round floor --word 32")
+  expect outcome.code == 0
+  expect outcome.report.contains("t: u64 = x * 0xcccccccd\n      y: u32 = t >> 35\n")
 }
 
 test "the heading names the fraction and the rule that were asked for" {
@@ -28,56 +80,52 @@ test "the heading names the fraction and the rule that were asked for" {
     ("half-away", "to nearest, ties away from zero"),
     ("half-even", "to nearest, ties to even"),
   )
-  expect nodiv("find 6/20 --from -9 --to 99 --round {rule} --word 16") == 0
-  expect Stdout.out.lines()[..2] == [
+  outcome = nodiv("find 6/20 --from -9 --to 99 --round {rule} --word 16")
+  expect outcome.code == 0
+  expect outcome.report.lines()[..2] == [
     "Accepted: x * 6/20, rounded {wording}",
     "  It's exact, with no overflow, for -9 <= x <= 99.",
   ]
 }
 
 test "an answer has to fit the word, with its sign" {
-  expect nodiv("find 2/1 --to 64 --round floor --word 8 --signed") == 1
-  expect Stdout.out.starts_with("No recipe: the answer for x = 64 is 128, which overflows i8.")
-  expect Stdout.out.ends_with("as far as x = 63.\n")
-  expect nodiv("find 2/1 --from -128 --to 0 --round floor --word 8") == 1
-  expect Stdout.out.ends_with("as far as x = -64.\n")
+  above = nodiv("find 2/1 --to 64 --round floor --word 8 --signed")
+  above.expect_report(1, "No recipe: the answer for x = 64 is 128, which overflows i8.")
+  expect above.report.ends_with("as far as x = 63.\n")
+
+  below = nodiv("find 2/1 --from -128 --to 0 --round floor --word 8")
+  expect below.code == 1 and below.report.ends_with("as far as x = -64.\n")
 }
 
 test "find keeps to the product's width" {
-  expect nodiv("find 1/10 --to 2^32-1 --round floor --word 32 --product-words 1") == 1
-  expect Stdout.out.starts_with("No recipe was found whose product fits in 32 bits.")
+  nodiv("find 1/10 --to 2^32-1 --round floor --word 32 --product-words 1")
+    .expect_report(1, "No recipe was found whose product fits in 32 bits.")
 }
 
 test "find has a one-word recipe if check accepts one, even where no answer is a tie" {
   problem = "1/7 --from -16 --to 12 --round ceiling --word 7 --product-words 1"
   constants = "--multiplier 1 --shift 3 --addend 8 --negative-addend 2 --tie 1"
-  expect nodiv("check {problem} {constants}") == 0
-  expect nodiv("find {problem}") == 0
+  expect nodiv("check {problem} {constants}").code == 0
+  expect nodiv("find {problem}").code == 0
 }
 
 test "a tie step stretches the range of a one-word recipe" {
-  expect nodiv("find 441/480 --to 8300 --round floor --word 32 --product-words 1") == 0
-}
-
-// The body of the recipe that a command accepts.
-fn recipe_lines(arguments: Str) -> List<Text> {
-  Stdout.out.clear()
-  expect nodiv(arguments) == 0
-  Stdout.out.utf8_lossy().split_text("\n\n")[1].lines()[2..].map(line => "{line.trim()}")
+  expect nodiv("find 441/480 --to 8300 --round floor --word 32 --product-words 1").code == 0
 }
 
 test "a wider product is better than a tie step" {
-  expect recipe_lines("find 441/480 --to 8300 --round floor --word 32")
+  expect nodiv("find 441/480 --to 8300 --round floor --word 32").accepted_lines()
     == ["t: u64 = x * 0x1d6667", "y: u32 = t >> 21", "return y"]
 
-  expect recipe_lines("find 1024/3600 --to 3599 --round ceiling --word 16") == [
+  expect nodiv("find 1024/3600 --to 3599 --round ceiling --word 16").accepted_lines() == [
     "low: u32 = x * 18059 + 63185",
     "high: u32 = x * 2 + 7 + (low >> 16)",
     "y: u16 = high >> 3",
     "return y",
   ]
 
-  expect recipe_lines("find 1193182/48000 --from -48000 --to 48000 --round ceiling --word 32") == [
+  outcome = nodiv("find 1193182/48000 --from -48000 --to 48000 --round ceiling --word 32")
+  expect outcome.accepted_lines() == [
     "n: u32 = abs(x)",
     "t: u64 = n * 0x1b746509 + (0 if x < 0 else 0x1fffa379)",
     "y: u32 = n * 24 + (t >> 29)",
@@ -86,12 +134,13 @@ test "a wider product is better than a tie step" {
 }
 
 test "a whole part is better than a tie step" {
-  expect recipe_lines("find 90000/1023 --to 1023 --round toward-zero --word 32")
+  expect nodiv("find 90000/1023 --to 1023 --round toward-zero --word 32").accepted_lines()
     == ["t: u32 = x * 0x1f3fd", "y: u32 = x * 87 + (t >> 17)", "return y"]
 }
 
 test "a tie step is used if nothing else fits within --product-words" {
-  expect recipe_lines("find 441/480 --to 8300 --round floor --word 32 --product-words 1") == [
+  one_word = nodiv("find 441/480 --to 8300 --round floor --word 32 --product-words 1")
+  expect one_word.accepted_lines() == [
     "t: u32 = x * 0x3accd",
     "y: u32 = t >> 18",
     "rest: u32 = t & 0x3ffff",
@@ -99,7 +148,8 @@ test "a tie step is used if nothing else fits within --product-words" {
     "return y",
   ]
 
-  expect recipe_lines("find 1024/3600 --to 3599 --round ceiling --word 16 --product-words 2") == [
+  two_words = nodiv("find 1024/3600 --to 3599 --round ceiling --word 16 --product-words 2")
+  expect two_words.accepted_lines() == [
     "t: u32 = x * 37283 + 0x1fd99",
     "y: u16 = t >> 17",
     "rest: u32 = t & 0x1ffff",
@@ -109,7 +159,7 @@ test "a tie step is used if nothing else fits within --product-words" {
 }
 
 test "a tie step that no width can do without gets the narrowest product" {
-  expect recipe_lines("find 255/1000 --to 1000 --round half-even --word 32") == [
+  expect nodiv("find 255/1000 --to 1000 --round half-even --word 32").accepted_lines() == [
     "t: u32 = x * 2089 + 4092",
     "y: u32 = t >> 13",
     "rest: u32 = t & 0x1fff",
@@ -119,19 +169,20 @@ test "a tie step that no width can do without gets the narrowest product" {
 }
 
 test "a whole part is better than a third word" {
-  expect recipe_lines("find 60000/255 --to 255 --round half-away --word 16")
+  expect nodiv("find 60000/255 --to 255 --round half-away --word 16").accepted_lines()
     == ["t: u32 = x * 301 + 526", "y: u16 = x * 235 + (t >> 10)", "return y"]
 }
 
 test "a wrong candidate from Go isn't printed" {
   Search.derive.answer_next(plain_recipe(32, 1, 204, 11))
-  expect nodiv("find 1/10 --to 1000 --round floor --word 32") == 3
-  expect Stdout.out.starts_with("Undecided") and not Stdout.out.contains("204")
+  outcome = nodiv("find 1/10 --to 1000 --round floor --word 32")
+  outcome.expect_report(3, "Undecided")
+  expect not outcome.report.contains("204")
 }
 
 test "find gives no recipe with a bias, even if Go proposes a right one" {
   Search.derive.answer_next(Recipe { ..plain_recipe(32, 1, 51, 9), bias: Integer.from_int(1) })
-  expect nodiv("find 1/10 --to 99 --round floor --word 32") == 3
+  expect nodiv("find 1/10 --to 99 --round floor --word 32").code == 3
 }
 
 test "a mistake on the command line is named" {
@@ -146,11 +197,8 @@ test "a mistake on the command line is named" {
     ("1/3 --to 9 --word 2^64+8", "--word must be"),
     ("1/3 --to 9 --word 8 --product-words 4", "--product-words must be"),
   )
-  expect nodiv("find {arguments} --round floor") == 2
-  expect Stdout.out == "" and Log.lines.any(line => line.contains(message))
+  nodiv("find {arguments} --round floor").expect_mistake(message)
 }
-
-const check_tenth = "check 1/10 --round floor --multiplier 205 --shift 11"
 
 test "check accepts right constants, and says how wrong ones fail" {
   (arguments, code, start) = each(
@@ -170,14 +218,8 @@ test "check accepts right constants, and says how wrong ones fail" {
     ),
     ("--from -99 --to 99 --word 32 --negative-addend 1843", 0, "Accepted"),
   )
-  expect nodiv("{check_tenth} {arguments}") == code
-  expect Stdout.out.starts_with(start)
+  nodiv("{check_tenth} {arguments}").expect_report(code, start)
 }
-
-const width_hint = "--product-words sets the product's width."
-
-const word_hint =
-  "If your code works in one wider type, pass its width as --word, with --product-words 1."
 
 test "constants that don't fit the machine are rejected with the reason, and its hint" {
   (constants, reason, hint) = each(
@@ -196,14 +238,15 @@ test "constants that don't fit the machine are rejected with the reason, and its
     ("--multiplier 128 --shift 7 --signed-product", "each constant has to fit", width_hint),
     ("--multiplier 1 --shift 7 --bias 256 --signed", "the bias has to fit", word_hint),
   )
-  expect nodiv("check 1/10 --to 9 --round floor --word 8 {constants}") == 1
-  expect Stdout.out.starts_with("Rejected: {reason}") and not Stdout.out.contains("at x =")
-  expect Stdout.out.ends_with(". {hint}\n")
+  outcome = nodiv("check 1/10 --to 9 --round floor --word 8 {constants}")
+  outcome.expect_report(1, "Rejected: {reason}")
+  expect not outcome.report.contains("at x =")
+  expect outcome.report.ends_with(". {hint}\n")
 }
 
 test "check takes a whole part and a tie threshold, and one addend serves both signs" {
   constants = "--whole 1 --multiplier 2 --shift 2 --addend 3 --tie 2"
-  expect nodiv("check 3/2 --from -80 --to 80 --round half-even --word 8 {constants}") == 0
+  expect nodiv("check 3/2 --from -80 --to 80 --round half-even --word 8 {constants}").code == 0
 }
 
 test "right constants aren't accepted without a proof" {
@@ -213,20 +256,20 @@ test "right constants aren't accepted without a proof" {
     loose: between(9, 19),
   })
 
-  expect nodiv("{check_tenth} --to 1028 --word 32") == 3
-  expect Stdout.out.starts_with("Undecided")
+  nodiv("{check_tenth} --to 1028 --word 32").expect_report(3, "Undecided")
 }
 
 test "rejected constants are shown where they first fail" {
-  expect nodiv("{check_tenth} --to 65535 --word 32") == 1
-  expect Stdout.out.contains(
+  outcome = nodiv("{check_tenth} --to 65535 --word 32")
+  expect outcome.code == 1
+  expect outcome.report.contains(
     "Its widest exact range is 0 <= x <= 1028.\n  Just past that, at x = 1029,"
   )
 }
 
 test "a shift can be copied from a disassembly" {
   constants = "--multiplier 0xcccccccd --shift 0x23 --product-words 2"
-  expect nodiv("check 1/10 --to 2^32-1 --round floor --word 32 {constants}") == 0
+  expect nodiv("check 1/10 --to 2^32-1 --round floor --word 32 {constants}").code == 0
 }
 
 test "every option that takes a number takes it in the ways that --help lists" {
@@ -236,29 +279,26 @@ test "every option that takes a number takes it in the ways that --help lists" {
     "check 3/2 --whole 1 --multiplier 2 --shift 2 --bias 1 --addend 1 --tie 2",
   )
   arguments = "{command} --from 1 --to 80 --round half-even --word 16 --product-words 2"
-  expect nodiv(arguments) == 0
-  expected = Stdout.out
+  expected = nodiv(arguments)
+  expect expected.code == 0
 
   words = arguments.words().map(word => "{word}")
   for at, word in words {
     n = word.to_int() else continue
     for spelling in ["0x{n.hex(1)}", "0_{n}", "10^0+{n - 1}", "2^7-{128 - n}"] {
-      Stdout.out.clear()
-      expect nodiv("{words[..at].join(" ")} {spelling} {words[at + 1..].join(" ")}") == 0
-      expect Stdout.out == expected
+      expect nodiv("{words[..at].join(" ")} {spelling} {words[at + 1..].join(" ")}") == expected
     }
   }
 }
 
 test "a sign step without a signed product is a mistake" {
-  expect nodiv("{check_tenth} --from -9 --to 9 --word 32 --sign-step") == 2
-  expect Stdout.out == ""
-    and Log.lines.any(line => line.contains("--sign-step needs --signed-product"))
+  nodiv("{check_tenth} --from -9 --to 9 --word 32 --sign-step")
+    .expect_mistake("--sign-step needs --signed-product")
 }
 
 test "a signed product makes the word signed" {
-  expect nodiv("{check_tenth} --to 2^15 --word 16 --signed-product") == 2
-  expect Log.lines.any(line => line.contains("--to doesn't fit in i16"))
+  nodiv("{check_tenth} --to 2^15 --word 16 --signed-product")
+    .expect_mistake("--to doesn't fit in i16")
 }
 
 test "a signed product's rejection has the hint unless y overflows" {
@@ -286,62 +326,54 @@ test "a signed product's rejection has the hint unless y overflows" {
     ),
     ("3/1 --multiplier 128", "each constant has to fit in the product's signed type. --", true),
   )
-  expect nodiv("check {arguments} --to 9 --round ceiling --word 8 --shift 0 --signed-product") == 1
-  expect Stdout.out.starts_with("Rejected: {reason}")
-  expect Stdout.out.contains(width_hint) == has_hint
+  outcome = nodiv("check {arguments} --to 9 --round ceiling --word 8 --shift 0 --signed-product")
+  outcome.expect_report(1, "Rejected: {reason}")
+  expect outcome.report.contains(width_hint) == has_hint
 }
 
 test "with a signed product, an eighth rounded down is a bare shift" {
-  expect recipe_lines("find 1/8 --from -2^31 --to 2^31-1 --round floor --word 32 --signed-product")
-    == ["t: i32 = x", "y: i32 = t >> 3", "return y"]
+  outcome = nodiv("find 1/8 --from -2^31 --to 2^31-1 --round floor --word 32 --signed-product")
+  expect outcome.accepted_lines() == ["t: i32 = x", "y: i32 = t >> 3", "return y"]
 }
 
 test "find takes no sign step that would overflow part of y" {
   problem = "299/100 --to -1 --round ceiling --word 8 --signed-product"
-  expect recipe_lines("find {problem} --from -42")
+  expect nodiv("find {problem} --from -42").accepted_lines()
     == ["t: i8 = x * 3", "y: i8 = t + (1 if x < 0 else 0)", "return y"]
-  expect recipe_lines("find {problem} --from -43")
+  expect nodiv("find {problem} --from -43").accepted_lines()
     == ["t: i8 = x + 1", "y: i8 = x * 2 + t", "return y"]
 }
 
 test "with a signed product, find says as before why there's no recipe" {
-  expect nodiv("find 2/1 --to 64 --round floor --word 8 --signed-product") == 1
-  expect Stdout.out.starts_with("No recipe: the answer for x = 64 is 128, which overflows i8.")
+  nodiv("find 2/1 --to 64 --round floor --word 8 --signed-product")
+    .expect_report(1, "No recipe: the answer for x = 64 is 128, which overflows i8.")
 
-  Stdout.out.clear()
-  expect nodiv("find 1/10 --to 2^31-1 --round floor --word 32 --signed-product --product-words 1")
-    == 1
-  expect Stdout.out.starts_with("No recipe was found whose product fits in 32 bits.")
-}
-
-fn outcome(arguments: Str) -> (u8, Text) {
-  Stdout.out.clear()
-  code = nodiv(arguments)
-  (code, Stdout.out.utf8_lossy())
+  nodiv("find 1/10 --to 2^31-1 --round floor --word 32 --signed-product --product-words 1")
+    .expect_report(1, "No recipe was found whose product fits in 32 bits.")
 }
 
 test "a bias with a signed product is a mistake, even if it's too large as well" {
   problem = "1/10 --to 1000 --round half-away --word 32 --multiplier 205 --shift 11"
-  expect outcome("check {problem} --bias {each("5", "2^32")} --signed-product") == (2, "")
-  expect Log.lines.any(line => line.contains("--bias has to be 0 with --signed-product"))
+  nodiv("check {problem} --bias {each("5", "2^32")} --signed-product")
+    .expect_mistake("--bias has to be 0 with --signed-product")
 }
 
 test "a bias is never negative, and find takes none" {
   command = each("{check_tenth} --bias -1", "find 1/10 --round floor --bias 0")
-  expect outcome("{command} --to 99 --word 32") == (2, "")
-  expect Log.lines.any(line => line.contains("--bias"))
+  nodiv("{command} --to 99 --word 32").expect_mistake("--bias")
 }
 
 test "a bias of 0 changes no report" {
   range = each("--to 1028", "--to 1029", "--from -9 --to 9", "--to 99 --whole 2^32")
   arguments = "{check_tenth} {range} --word 32 {each("", "--signed-product")}"
-  expect outcome("{arguments} --bias 0") == outcome(arguments)
+  expect nodiv("{arguments} --bias 0") == nodiv(arguments)
 }
 
 test "an overflow of b is named, with the hint about the word, and ends the widest range" {
   constants = "--multiplier 2^32-1 --shift 32 --bias 1 --product-words 2"
-  expect nodiv("check 1/1 --to 2^32-1 --round floor --word 32 {constants}") == 1
-  expect Stdout.out.utf8_lossy().split_text("\n\n").list()[0] == """
+  outcome = nodiv("check 1/1 --to 2^32-1 --round floor --word 32 {constants}")
+  expect outcome.code == 1
+  expect outcome.sections()[0] == """
     Rejected: at x = 4294967295, b is 4294967296, which overflows u32.
       Its widest exact range is 0 <= x <= 4294967294.
       Just past that, at x = 4294967295, b is 4294967296, which overflows u32.
@@ -351,9 +383,11 @@ test "an overflow of b is named, with the hint about the word, and ends the wide
 
 test "in a signed word, the hint for b comes before the line about |x|" {
   constants = "--multiplier 1 --shift 9 --bias 200 --product-words 2"
-  expect nodiv("check 1/1000 --from -56 --to 0 --round toward-zero --word 8 {constants}") == 1
-  expect Stdout.out.starts_with("Rejected: at x = -56, b is 256")
-  expect Stdout.out.contains("u8.\n  {word_hint}\n  This verdict is for code that works on |x|.")
+  outcome = nodiv("check 1/1000 --from -56 --to 0 --round toward-zero --word 8 {constants}")
+  outcome.expect_report(1, "Rejected: at x = -56, b is 256")
+  expect outcome.report.contains(
+    "u8.\n  {word_hint}\n  This verdict is for code that works on |x|."
+  )
 }
 
 test "a b that only overflows just past the widest range gets no hint" {
@@ -361,19 +395,15 @@ test "a b that only overflows just past the widest range gets no hint" {
     ("1/10 --to 254 --multiplier 51 --shift 9 --bias 1", 0, "Accepted"),
     ("2/1 --to 255 --whole 2 --multiplier 1 --shift 9 --bias 200", 1, "Rejected: at x = 255, y is"),
   )
-  expect nodiv("check {arguments} --round floor --word 8 --product-words 2") == code
-  expect Stdout.out.starts_with(start)
-    and Stdout.out.contains(", b is 256, which overflows u8.\n\n")
-  expect not Stdout.out.contains(word_hint)
+  outcome = nodiv("check {arguments} --round floor --word 8 --product-words 2")
+  outcome.expect_report(code, start)
+  expect outcome.report.contains(", b is 256, which overflows u8.\n\n")
+  expect not outcome.report.contains(word_hint)
 }
 
 test "a bias that's too much for the product gets a counterexample, unlike such an addend" {
-  expect nodiv("{check_tenth} --to 9 --word 16 --bias 320") == 1
-  expect Stdout.out.starts_with("Rejected: at x = 0, the product is 65600, which overflows u16.")
-}
-
-fn without_recipe(report: Str) -> List<Text> {
-  report.split_text("\n\n").filter(part => not part.starts_with("Recipe")).map(part => "{part}")
+  nodiv("{check_tenth} --to 9 --word 16 --bias 320")
+    .expect_report(1, "Rejected: at x = 0, the product is 65600, which overflows u16.")
 }
 
 test "a bias gives the report that larger addends do, apart from its lines, unless b overflows" {
@@ -395,20 +425,17 @@ test "a bias gives the report that larger addends do, apart from its lines, unle
       + "--round {rule} --word 10 --product-words {product_words} --multiplier {multiplier} "
       + "--shift {shift} --whole {numerator / denominator} --tie {rng.below(2)}"
     more = bias * multiplier
-    (code, biased) =
-      outcome("{common} --bias {bias} --addend {addend} --negative-addend {negative_addend}")
-    (expected_code, expected) =
-      outcome("{common} --addend {addend + more} --negative-addend {negative_addend + more}")
-    expect code == expected_code and without_recipe(biased) == without_recipe(expected)
-    if code == 0 { accepted += 1 }
+    biased = nodiv("{common} --bias {bias} --addend {addend} --negative-addend {negative_addend}")
+    expected = nodiv("{common} --addend {addend + more} --negative-addend {negative_addend + more}")
+    expect biased.code == expected.code and biased.without_recipe() == expected.without_recipe()
+    if biased.code == 0 { accepted += 1 }
   }
 
   expect accepted > 20
 }
 
 test "a second --to can't turn a rejection into an acceptance" {
-  expect outcome("{check_tenth} --to 65535 --word 32 --to 100") == (2, "")
-  expect Log.lines.any(line => line.contains("--to was given twice"))
+  nodiv("{check_tenth} --to 65535 --word 32 --to 100").expect_mistake("--to was given twice")
 }
 
 test "an option that takes a value can't be given twice, even with the same value" {
@@ -417,22 +444,19 @@ test "an option that takes a value can't be given twice, even with the same valu
     "check 3/2 --whole 1 --multiplier 2 --shift 2 --bias 0 --addend 3 --negative-addend 3 --tie 2",
   )
   arguments = "{command} --from 1 --to 80 --round half-even --word 16 --product-words 2"
-  expect nodiv(arguments) == 0
+  expect nodiv(arguments).code == 0
 
   words = arguments.words().map(word => "{word}")
   for at in 2..words.size by 2 {
     (option, value) = (words[at], words[at + 1])
     for repeat in ["{option} {value}", "{option}={value}"] {
-      Log.lines.clear()
-      expect outcome("{arguments} {repeat}") == (2, "")
-      expect Log.lines.any(line => line.contains("{option} was given twice"))
+      nodiv("{arguments} {repeat}").expect_mistake("{option} was given twice")
     }
   }
 }
 
 test "an option before the command isn't dropped for a later one, even if its value is wrong" {
-  expect outcome("--to {each("65535", "x")} {check_tenth} --to 100 --word 32") == (2, "")
-  expect Log.lines.any(line => line.contains("--to"))
+  nodiv("--to {each("65535", "x")} {check_tenth} --to 100 --word 32").expect_mistake("--to")
 }
 
 test "repeating an option that takes no value is harmless" {
@@ -444,8 +468,8 @@ test "repeating an option that takes no value is harmless" {
     ("{check_tenth} --signed-product", "--sign-step"),
   )
   arguments = "{command} --to 8 --word 16 {flag}"
-  once = outcome(arguments)
-  expect once.0 == 0 and outcome("{arguments} {flag}") == once
+  once = nodiv(arguments)
+  expect once.code == 0 and nodiv("{arguments} {flag}") == once
 }
 
 test "the hints lead to the true verdict on code that works in one wider type" {
@@ -467,16 +491,16 @@ test "the hints lead to the true verdict on code that works in one wider type" {
 
     command = "check 1/{divisor} --to {highest} --round {rule} --multiplier {multiplier} "
       + "--shift {shift} --bias {bias}"
-    (code, text) = outcome("{command} --word 6 --product-words 2")
-    if text.contains(word_hint) {
-      expect nodiv("{command} --word 12 --product-words 1") == verdict
+    Outcome { code, report, .. } = nodiv("{command} --word 6 --product-words 2")
+    if report.contains(word_hint) {
+      expect nodiv("{command} --word 12 --product-words 1").code == verdict
       hinted[verdict] += 1
     } else {
       expect code == verdict
     }
 
     // The product's width was right, so only an overflow is a reason to bring it up.
-    expect text.contains(", the product is ") or not text.contains(width_hint)
+    expect report.contains(", the product is ") or not report.contains(width_hint)
   }
 
   expect hinted.all(count => count > 10)
@@ -485,44 +509,22 @@ test "the hints lead to the true verdict on code that works in one wider type" {
 test "the longest word's whole range can be written as a power" {
   set_time_limit(120s)
   command = "find 1/7 --round floor --word 65536"
-  expected = outcome("{command} --to 0x{"f".repeat(16_384)}")
-  expect expected.0 == 0 and outcome("{command} --to 2^65536-1") == expected
+  expected = nodiv("{command} --to 0x{"f".repeat(16_384)}")
+  expect expected.code == 0 and nodiv("{command} --to 2^65536-1") == expected
 }
 
 test "the message for too large an exponent gives the limit" {
-  expect outcome("find 1/7 --to 2^65537 --round floor --word 32") == (2, "")
-  expect Log.lines.any(line => line.contains("65536"))
-}
-
-// A command line with N in place of one number of its fraction, its range or its constants.
-fn with_a_blank() -> Text {
-  arguments = each(
-    "N/7 --to 9 --multiplier 1 --shift 3",
-    "1/N --to 9 --multiplier 1 --shift 3",
-    "1/7 --to 9 --multiplier 1 --shift 3 --from -N",
-    "1/7 --to N --multiplier 1 --shift 3",
-    "1/7 --to 9 --multiplier N --shift 3",
-    "1/7 --to 9 --multiplier 1 --shift N",
-    "1/7 --to 9 --multiplier 1 --shift 3 --bias N",
-    "1/7 --to 9 --multiplier 1 --shift 3 --addend N",
-    "1/7 --to 9 --multiplier 1 --shift 3 --negative-addend N",
-    "1/7 --to 9 --multiplier 1 --shift 3 --whole N",
-    "1/7 --to 9 --multiplier 1 --shift 3 --tie N",
-  )
-  "check {arguments} --round floor --word 8"
+  nodiv("find 1/7 --to 2^65537 --round floor --word 32").expect_mistake("65536")
 }
 
 test "the largest exponent gives what the same number does in hexadecimal, wherever it is" {
   set_time_limit(120s)
   (arguments, base) = (with_a_blank(), each(2, 10))
   hex = "0x{Integer.from_int(base).pow(65_536).to_radix(16)}"
-  expected = (outcome(arguments.replace("N", hex)), Log.lines)
-  Log.lines.clear()
-  expect (outcome(arguments.replace("N", "{base}^65536")), Log.lines) == expected
+  expect nodiv(arguments.replace("N", "{base}^65536")) == nodiv(arguments.replace("N", hex))
 }
 
 test "a larger exponent is a mistake wherever it is, and the message gives the limit" {
   number = each("2^65537", "10^65537-1", "2^18446744073709551616")
-  expect outcome(with_a_blank().replace("N", number)) == (2, "")
-  expect Log.lines.any(line => line.contains("65536"))
+  nodiv(with_a_blank().replace("N", number)).expect_mistake("65536")
 }
