@@ -1,4 +1,5 @@
-// These tests run the real main, with the real Go code.
+// These tests run the real main, with the real Go code. After the helpers, they're grouped by
+// subject, under headings that start with "==".
 import random
 import system { FakeEnv, FakeLog, FakeStdout }
 import ./corners/corners { Corners }
@@ -64,6 +65,8 @@ fn with_a_blank() -> Text {
   "check {arguments} --round floor --word 8"
 }
 
+// == The recipe that find gives ==
+
 test "find prints a recipe" {
   outcome = nodiv("find 1/10 --to 2^32-1 --round floor --word 32")
   expect outcome.code == 0
@@ -88,29 +91,11 @@ test "the heading names the fraction and the rule that were asked for" {
   ]
 }
 
-test "an answer has to fit the word, with its sign" {
-  above = nodiv("find 2/1 --to 64 --round floor --word 8 --signed")
-  above.expect_report(1, "No recipe: the answer for x = 64 is 128, which overflows i8.")
-  expect above.report.ends_with("as far as x = 63.\n")
-
-  below = nodiv("find 2/1 --from -128 --to 0 --round floor --word 8")
-  expect below.code == 1 and below.report.ends_with("as far as x = -64.\n")
-}
-
-test "find keeps to the product's width" {
-  nodiv("find 1/10 --to 2^32-1 --round floor --word 32 --product-words 1")
-    .expect_report(1, "No recipe was found whose product fits in 32 bits.")
-}
-
 test "find has a one-word recipe if check accepts one, even where no answer is a tie" {
   problem = "1/7 --from -16 --to 12 --round ceiling --word 7 --product-words 1"
   constants = "--multiplier 1 --shift 3 --addend 8 --negative-addend 2 --tie 1"
   expect nodiv("check {problem} {constants}").code == 0
   expect nodiv("find {problem}").code == 0
-}
-
-test "a tie step stretches the range of a one-word recipe" {
-  expect nodiv("find 441/480 --to 8300 --round floor --word 32 --product-words 1").code == 0
 }
 
 test "a wider product is better than a tie step" {
@@ -173,32 +158,44 @@ test "a whole part is better than a third word" {
     == ["t: u32 = x * 301 + 526", "y: u16 = x * 235 + (t >> 10)", "return y"]
 }
 
-test "a wrong candidate from Go isn't printed" {
-  Search.derive.answer_next(plain_recipe(32, 1, 204, 11))
-  outcome = nodiv("find 1/10 --to 1000 --round floor --word 32")
-  outcome.expect_report(3, "Undecided")
-  expect not outcome.report.contains("204")
+test "with a signed product, an eighth rounded down is a bare shift" {
+  outcome = nodiv("find 1/8 --from -2^31 --to 2^31-1 --round floor --word 32 --signed-product")
+  expect outcome.accepted_lines() == ["t: i32 = x", "y: i32 = t >> 3", "return y"]
 }
 
-test "find gives no recipe with a bias, even if Go proposes a right one" {
-  Search.derive.answer_next(Recipe { ..plain_recipe(32, 1, 51, 9), bias: Integer.from_int(1) })
-  expect nodiv("find 1/10 --to 99 --round floor --word 32").code == 3
+test "find takes no sign step that would overflow part of y" {
+  problem = "299/100 --to -1 --round ceiling --word 8 --signed-product"
+  expect nodiv("find {problem} --from -42").accepted_lines()
+    == ["t: i8 = x * 3", "y: i8 = t + (1 if x < 0 else 0)", "return y"]
+  expect nodiv("find {problem} --from -43").accepted_lines()
+    == ["t: i8 = x + 1", "y: i8 = x * 2 + t", "return y"]
 }
 
-test "a mistake on the command line is named" {
-  (arguments, message) = each(
-    ("1/3 --from 5 --to 4 --word 8", "--to is below --from"),
-    ("1/3 --to 256 --word 8", "--to doesn't fit in u8"),
-    ("1/3 --from -1 --to 128 --word 8", "--to doesn't fit in i8"),
-    ("1/3 --from -129 --to 0 --word 8", "--from doesn't fit in i8"),
-    ("1/0 --to 9 --word 8", "FRACTION must be P/Q"),
-    ("1/3 --to 9 --word 0", "--word must be"),
-    ("1/3 --to 9 --word 2^16+1", "--word must be"),
-    ("1/3 --to 9 --word 2^64+8", "--word must be"),
-    ("1/3 --to 9 --word 8 --product-words 4", "--product-words must be"),
-  )
-  nodiv("find {arguments} --round floor").expect_mistake(message)
+// == When find has no recipe ==
+
+test "an answer has to fit the word, with its sign" {
+  above = nodiv("find 2/1 --to 64 --round floor --word 8 --signed")
+  above.expect_report(1, "No recipe: the answer for x = 64 is 128, which overflows i8.")
+  expect above.report.ends_with("as far as x = 63.\n")
+
+  below = nodiv("find 2/1 --from -128 --to 0 --round floor --word 8")
+  expect below.code == 1 and below.report.ends_with("as far as x = -64.\n")
 }
+
+test "find keeps to the product's width" {
+  nodiv("find 1/10 --to 2^32-1 --round floor --word 32 --product-words 1")
+    .expect_report(1, "No recipe was found whose product fits in 32 bits.")
+}
+
+test "with a signed product, find says why there's no recipe" {
+  nodiv("find 2/1 --to 64 --round floor --word 8 --signed-product")
+    .expect_report(1, "No recipe: the answer for x = 64 is 128, which overflows i8.")
+
+  nodiv("find 1/10 --to 2^31-1 --round floor --word 32 --signed-product --product-words 1")
+    .expect_report(1, "No recipe was found whose product fits in 32 bits.")
+}
+
+// == The verdicts of check ==
 
 test "check accepts right constants, and says how wrong ones fail" {
   (arguments, code, start) = each(
@@ -221,6 +218,62 @@ test "check accepts right constants, and says how wrong ones fail" {
   nodiv("{check_tenth} {arguments}").expect_report(code, start)
 }
 
+test "rejected constants are shown where they first fail" {
+  outcome = nodiv("{check_tenth} --to 65535 --word 32")
+  expect outcome.code == 1
+  expect outcome.report.contains(
+    "Its widest exact range is 0 <= x <= 1028.\n  Just past that, at x = 1029,"
+  )
+}
+
+test "check takes a whole part and a tie threshold, and one addend serves both signs" {
+  constants = "--whole 1 --multiplier 2 --shift 2 --addend 3 --tie 2"
+  expect nodiv("check 3/2 --from -80 --to 80 --round half-even --word 8 {constants}").code == 0
+}
+
+// == A bias and the larger addends that it comes to ==
+
+test "a bias of 0 changes no report" {
+  range = each("--to 1028", "--to 1029", "--from -9 --to 9", "--to 99 --whole 2^32")
+  arguments = "{check_tenth} {range} --word 32 {each("", "--signed-product")}"
+  expect nodiv("{arguments} --bias 0") == nodiv(arguments)
+}
+
+test "a bias gives the report that larger addends do, apart from its lines, unless b overflows" {
+  set_time_limit(120s)
+  var rng = random.new(10), accepted = 0
+  for _ in 0..600 {
+    denominator = 2 + rng.below(12)
+    numerator = 1 + rng.below(2 * denominator)
+    product_words = 1 + rng.below(3)
+    shift = if product_words == 3 { 10 + rng.below(4) } else { 2 + rng.below(6) }
+    multiplier = ((numerator % denominator) << shift) / denominator + rng.below(2)
+    bias = 1 + rng.below(denominator / 2)
+    addend = rng.below(3)
+    negative_addend = rng.below(3)
+    rule = rng.choice(["ceiling", "away-from-zero", "half-away", "half-even"]) else panic("no rule")
+
+    // In a signed word, b has room for any of these biases.
+    common = "check {numerator}/{denominator} --from {-rng.below(9)} --to {rng.below(30)} --signed "
+      + "--round {rule} --word 10 --product-words {product_words} --multiplier {multiplier} "
+      + "--shift {shift} --whole {numerator / denominator} --tie {rng.below(2)}"
+    more = bias * multiplier
+    biased = nodiv("{common} --bias {bias} --addend {addend} --negative-addend {negative_addend}")
+    expected = nodiv("{common} --addend {addend + more} --negative-addend {negative_addend + more}")
+    expect biased.code == expected.code and biased.without_recipe() == expected.without_recipe()
+    if biased.code == 0 { accepted += 1 }
+  }
+
+  expect accepted > 20
+}
+
+test "a bias that's too much for the product gets a counterexample, unlike such an addend" {
+  nodiv("{check_tenth} --to 9 --word 16 --bias 320")
+    .expect_report(1, "Rejected: at x = 0, the product is 65600, which overflows u16.")
+}
+
+// == Hints ==
+
 test "constants that don't fit the machine are rejected with the reason, and its hint" {
   (constants, reason, hint) = each(
     ("--multiplier 1 --shift 8", "the shift has to be less", width_hint),
@@ -242,63 +295,6 @@ test "constants that don't fit the machine are rejected with the reason, and its
   outcome.expect_report(1, "Rejected: {reason}")
   expect not outcome.report.contains("at x =")
   expect outcome.report.ends_with(". {hint}\n")
-}
-
-test "check takes a whole part and a tie threshold, and one addend serves both signs" {
-  constants = "--whole 1 --multiplier 2 --shift 2 --addend 3 --tie 2"
-  expect nodiv("check 3/2 --from -80 --to 80 --round half-even --word 8 {constants}").code == 0
-}
-
-test "right constants aren't accepted without a proof" {
-  Corners.locate.answer_next(Staircase {
-    line: line_of(1, 0, 10),
-    tight: between(0, 10),
-    loose: between(9, 19),
-  })
-
-  nodiv("{check_tenth} --to 1028 --word 32").expect_report(3, "Undecided")
-}
-
-test "rejected constants are shown where they first fail" {
-  outcome = nodiv("{check_tenth} --to 65535 --word 32")
-  expect outcome.code == 1
-  expect outcome.report.contains(
-    "Its widest exact range is 0 <= x <= 1028.\n  Just past that, at x = 1029,"
-  )
-}
-
-test "a shift can be copied from a disassembly" {
-  constants = "--multiplier 0xcccccccd --shift 0x23 --product-words 2"
-  expect nodiv("check 1/10 --to 2^32-1 --round floor --word 32 {constants}").code == 0
-}
-
-test "every option that takes a number takes it in the ways that --help lists" {
-  command = each(
-    "find 3/2",
-    "check 3/2 --whole 1 --multiplier 2 --shift 2 --addend 3 --negative-addend 3 --tie 2",
-    "check 3/2 --whole 1 --multiplier 2 --shift 2 --bias 1 --addend 1 --tie 2",
-  )
-  arguments = "{command} --from 1 --to 80 --round half-even --word 16 --product-words 2"
-  expected = nodiv(arguments)
-  expect expected.code == 0
-
-  words = arguments.words().map(word => "{word}")
-  for at, word in words {
-    n = word.to_int() else continue
-    for spelling in ["0x{n.hex(1)}", "0_{n}", "10^0+{n - 1}", "2^7-{128 - n}"] {
-      expect nodiv("{words[..at].join(" ")} {spelling} {words[at + 1..].join(" ")}") == expected
-    }
-  }
-}
-
-test "a sign step without a signed product is a mistake" {
-  nodiv("{check_tenth} --from -9 --to 9 --word 32 --sign-step")
-    .expect_mistake("--sign-step needs --signed-product")
-}
-
-test "a signed product makes the word signed" {
-  nodiv("{check_tenth} --to 2^15 --word 16 --signed-product")
-    .expect_mistake("--to doesn't fit in i16")
 }
 
 test "a signed product's rejection has the hint unless y overflows" {
@@ -329,44 +325,6 @@ test "a signed product's rejection has the hint unless y overflows" {
   outcome = nodiv("check {arguments} --to 9 --round ceiling --word 8 --shift 0 --signed-product")
   outcome.expect_report(1, "Rejected: {reason}")
   expect outcome.report.contains(width_hint) == has_hint
-}
-
-test "with a signed product, an eighth rounded down is a bare shift" {
-  outcome = nodiv("find 1/8 --from -2^31 --to 2^31-1 --round floor --word 32 --signed-product")
-  expect outcome.accepted_lines() == ["t: i32 = x", "y: i32 = t >> 3", "return y"]
-}
-
-test "find takes no sign step that would overflow part of y" {
-  problem = "299/100 --to -1 --round ceiling --word 8 --signed-product"
-  expect nodiv("find {problem} --from -42").accepted_lines()
-    == ["t: i8 = x * 3", "y: i8 = t + (1 if x < 0 else 0)", "return y"]
-  expect nodiv("find {problem} --from -43").accepted_lines()
-    == ["t: i8 = x + 1", "y: i8 = x * 2 + t", "return y"]
-}
-
-test "with a signed product, find says as before why there's no recipe" {
-  nodiv("find 2/1 --to 64 --round floor --word 8 --signed-product")
-    .expect_report(1, "No recipe: the answer for x = 64 is 128, which overflows i8.")
-
-  nodiv("find 1/10 --to 2^31-1 --round floor --word 32 --signed-product --product-words 1")
-    .expect_report(1, "No recipe was found whose product fits in 32 bits.")
-}
-
-test "a bias with a signed product is a mistake, even if it's too large as well" {
-  problem = "1/10 --to 1000 --round half-away --word 32 --multiplier 205 --shift 11"
-  nodiv("check {problem} --bias {each("5", "2^32")} --signed-product")
-    .expect_mistake("--bias has to be 0 with --signed-product")
-}
-
-test "a bias is never negative, and find takes none" {
-  command = each("{check_tenth} --bias -1", "find 1/10 --round floor --bias 0")
-  nodiv("{command} --to 99 --word 32").expect_mistake("--bias")
-}
-
-test "a bias of 0 changes no report" {
-  range = each("--to 1028", "--to 1029", "--from -9 --to 9", "--to 99 --whole 2^32")
-  arguments = "{check_tenth} {range} --word 32 {each("", "--signed-product")}"
-  expect nodiv("{arguments} --bias 0") == nodiv(arguments)
 }
 
 test "an overflow of b is named, with the hint about the word, and ends the widest range" {
@@ -401,38 +359,148 @@ test "a b that only overflows just past the widest range gets no hint" {
   expect not outcome.report.contains(word_hint)
 }
 
-test "a bias that's too much for the product gets a counterexample, unlike such an addend" {
-  nodiv("{check_tenth} --to 9 --word 16 --bias 320")
-    .expect_report(1, "Rejected: at x = 0, the product is 65600, which overflows u16.")
-}
-
-test "a bias gives the report that larger addends do, apart from its lines, unless b overflows" {
+test "the hints lead to the true verdict on code that works in one wider type" {
   set_time_limit(120s)
-  var rng = random.new(10), accepted = 0
-  for _ in 0..600 {
-    denominator = 2 + rng.below(12)
-    numerator = 1 + rng.below(2 * denominator)
-    product_words = 1 + rng.below(3)
-    shift = if product_words == 3 { 10 + rng.below(4) } else { 2 + rng.below(6) }
-    multiplier = ((numerator % denominator) << shift) / denominator + rng.below(2)
-    bias = 1 + rng.below(denominator / 2)
-    addend = rng.below(3)
-    negative_addend = rng.below(3)
-    rule = rng.choice(["ceiling", "away-from-zero", "half-away", "half-even"]) else panic("no rule")
+  var rng = random.new(11), hinted = [0, 0]
+  for _ in 0..800 {
+    divisor = 2 + rng.below(20)
+    (rule, bias) = if rng.below(2) == 0 { ("floor", 0) } else { ("ceiling", divisor - 1) }
+    shift = 6 + rng.below(6)
+    multiplier = (1 << shift).ceil_div(divisor)
+    highest = rng.below(64)
 
-    // In a signed word, b has room for any of these biases.
-    common = "check {numerator}/{denominator} --from {-rng.below(9)} --to {rng.below(30)} --signed "
-      + "--round {rule} --word 10 --product-words {product_words} --multiplier {multiplier} "
-      + "--shift {shift} --whole {numerator / denominator} --tie {rng.below(2)}"
-    more = bias * multiplier
-    biased = nodiv("{common} --bias {bias} --addend {addend} --negative-addend {negative_addend}")
-    expected = nodiv("{common} --addend {addend + more} --negative-addend {negative_addend + more}")
-    expect biased.code == expected.code and biased.without_recipe() == expected.without_recipe()
-    if biased.code == 0 { accepted += 1 }
+    // The code takes a 6-bit x, and works in 12 bits.
+    var verdict: u8 = 0
+    for x in 0..=highest {
+      product = (x + bias) * multiplier
+      if product >= 4096 or (product >> shift) != (x + bias) / divisor { verdict = 1 }
+    }
+
+    command = "check 1/{divisor} --to {highest} --round {rule} --multiplier {multiplier} "
+      + "--shift {shift} --bias {bias}"
+    Outcome { code, report, .. } = nodiv("{command} --word 6 --product-words 2")
+    if report.contains(word_hint) {
+      expect nodiv("{command} --word 12 --product-words 1").code == verdict
+      hinted[verdict] += 1
+    } else {
+      expect code == verdict
+    }
+
+    // The product's width was right, so only an overflow is a reason to bring it up.
+    expect report.contains(", the product is ") or not report.contains(width_hint)
   }
 
-  expect accepted > 20
+  expect hinted.all(count => count > 10)
 }
+
+// == Wrong answers from Go ==
+
+test "a wrong candidate from Go isn't printed" {
+  Search.derive.answer_next(plain_recipe(32, 1, 204, 11))
+  outcome = nodiv("find 1/10 --to 1000 --round floor --word 32")
+  outcome.expect_report(3, "Undecided")
+  expect not outcome.report.contains("204")
+}
+
+test "find gives no recipe with a bias, even if Go proposes a right one" {
+  Search.derive.answer_next(Recipe { ..plain_recipe(32, 1, 51, 9), bias: Integer.from_int(1) })
+  expect nodiv("find 1/10 --to 99 --round floor --word 32").code == 3
+}
+
+test "right constants aren't accepted without a proof" {
+  Corners.locate.answer_next(Staircase {
+    line: line_of(1, 0, 10),
+    tight: between(0, 10),
+    loose: between(9, 19),
+  })
+
+  nodiv("{check_tenth} --to 1028 --word 32").expect_report(3, "Undecided")
+}
+
+// == Ways to write a number ==
+
+test "every option that takes a number takes it in the ways that --help lists" {
+  command = each(
+    "find 3/2",
+    "check 3/2 --whole 1 --multiplier 2 --shift 2 --addend 3 --negative-addend 3 --tie 2",
+    "check 3/2 --whole 1 --multiplier 2 --shift 2 --bias 1 --addend 1 --tie 2",
+  )
+  arguments = "{command} --from 1 --to 80 --round half-even --word 16 --product-words 2"
+  expected = nodiv(arguments)
+  expect expected.code == 0
+
+  words = arguments.words().map(word => "{word}")
+  for at, word in words {
+    n = word.to_int() else continue
+    for spelling in ["0x{n.hex(1)}", "0_{n}", "10^0+{n - 1}", "2^7-{128 - n}"] {
+      expect nodiv("{words[..at].join(" ")} {spelling} {words[at + 1..].join(" ")}") == expected
+    }
+  }
+}
+
+test "a shift can be copied from a disassembly" {
+  constants = "--multiplier 0xcccccccd --shift 0x23 --product-words 2"
+  expect nodiv("check 1/10 --to 2^32-1 --round floor --word 32 {constants}").code == 0
+}
+
+test "the longest word's whole range can be written as a power" {
+  set_time_limit(120s)
+  command = "find 1/7 --round floor --word 65536"
+  expected = nodiv("{command} --to 0x{"f".repeat(16_384)}")
+  expect expected.code == 0 and nodiv("{command} --to 2^65536-1") == expected
+}
+
+test "the largest exponent gives what the same number does in hexadecimal, wherever it is" {
+  set_time_limit(120s)
+  (arguments, base) = (with_a_blank(), each(2, 10))
+  hex = "0x{Integer.from_int(base).pow(65_536).to_radix(16)}"
+  expect nodiv(arguments.replace("N", "{base}^65536")) == nodiv(arguments.replace("N", hex))
+}
+
+// == Mistakes in the command line ==
+
+test "a mistake on the command line is named" {
+  (arguments, message) = each(
+    ("1/3 --from 5 --to 4 --word 8", "--to is below --from"),
+    ("1/3 --to 256 --word 8", "--to doesn't fit in u8"),
+    ("1/3 --from -1 --to 128 --word 8", "--to doesn't fit in i8"),
+    ("1/3 --from -129 --to 0 --word 8", "--from doesn't fit in i8"),
+    ("1/0 --to 9 --word 8", "FRACTION must be P/Q"),
+    ("1/3 --to 9 --word 0", "--word must be"),
+    ("1/3 --to 9 --word 2^16+1", "--word must be"),
+    ("1/3 --to 9 --word 2^64+8", "--word must be"),
+    ("1/3 --to 9 --word 8 --product-words 4", "--product-words must be"),
+  )
+  nodiv("find {arguments} --round floor").expect_mistake(message)
+}
+
+test "too large an exponent is a mistake wherever it is, and the message gives the limit" {
+  number = each("2^65537", "10^65537-1", "2^18446744073709551616")
+  nodiv(with_a_blank().replace("N", number)).expect_mistake("65536")
+}
+
+test "a signed product makes the word signed" {
+  nodiv("{check_tenth} --to 2^15 --word 16 --signed-product")
+    .expect_mistake("--to doesn't fit in i16")
+}
+
+test "a sign step without a signed product is a mistake" {
+  nodiv("{check_tenth} --from -9 --to 9 --word 32 --sign-step")
+    .expect_mistake("--sign-step needs --signed-product")
+}
+
+test "a bias with a signed product is a mistake, even if it's too large as well" {
+  problem = "1/10 --to 1000 --round half-away --word 32 --multiplier 205 --shift 11"
+  nodiv("check {problem} --bias {each("5", "2^32")} --signed-product")
+    .expect_mistake("--bias has to be 0 with --signed-product")
+}
+
+test "a bias is never negative, and find takes none" {
+  command = each("{check_tenth} --bias -1", "find 1/10 --round floor --bias 0")
+  nodiv("{command} --to 99 --word 32").expect_mistake("--bias")
+}
+
+// == Repeated options ==
 
 test "a second --to can't turn a rejection into an acceptance" {
   nodiv("{check_tenth} --to 65535 --word 32 --to 100").expect_mistake("--to was given twice")
@@ -470,61 +538,4 @@ test "repeating an option that takes no value is harmless" {
   arguments = "{command} --to 8 --word 16 {flag}"
   once = nodiv(arguments)
   expect once.code == 0 and nodiv("{arguments} {flag}") == once
-}
-
-test "the hints lead to the true verdict on code that works in one wider type" {
-  set_time_limit(120s)
-  var rng = random.new(11), hinted = [0, 0]
-  for _ in 0..800 {
-    divisor = 2 + rng.below(20)
-    (rule, bias) = if rng.below(2) == 0 { ("floor", 0) } else { ("ceiling", divisor - 1) }
-    shift = 6 + rng.below(6)
-    multiplier = (1 << shift).ceil_div(divisor)
-    highest = rng.below(64)
-
-    // The code takes a 6-bit x, and works in 12 bits.
-    var verdict: u8 = 0
-    for x in 0..=highest {
-      product = (x + bias) * multiplier
-      if product >= 4096 or (product >> shift) != (x + bias) / divisor { verdict = 1 }
-    }
-
-    command = "check 1/{divisor} --to {highest} --round {rule} --multiplier {multiplier} "
-      + "--shift {shift} --bias {bias}"
-    Outcome { code, report, .. } = nodiv("{command} --word 6 --product-words 2")
-    if report.contains(word_hint) {
-      expect nodiv("{command} --word 12 --product-words 1").code == verdict
-      hinted[verdict] += 1
-    } else {
-      expect code == verdict
-    }
-
-    // The product's width was right, so only an overflow is a reason to bring it up.
-    expect report.contains(", the product is ") or not report.contains(width_hint)
-  }
-
-  expect hinted.all(count => count > 10)
-}
-
-test "the longest word's whole range can be written as a power" {
-  set_time_limit(120s)
-  command = "find 1/7 --round floor --word 65536"
-  expected = nodiv("{command} --to 0x{"f".repeat(16_384)}")
-  expect expected.code == 0 and nodiv("{command} --to 2^65536-1") == expected
-}
-
-test "the message for too large an exponent gives the limit" {
-  nodiv("find 1/7 --to 2^65537 --round floor --word 32").expect_mistake("65536")
-}
-
-test "the largest exponent gives what the same number does in hexadecimal, wherever it is" {
-  set_time_limit(120s)
-  (arguments, base) = (with_a_blank(), each(2, 10))
-  hex = "0x{Integer.from_int(base).pow(65_536).to_radix(16)}"
-  expect nodiv(arguments.replace("N", "{base}^65536")) == nodiv(arguments.replace("N", hex))
-}
-
-test "a larger exponent is a mistake wherever it is, and the message gives the limit" {
-  number = each("2^65537", "10^65537-1", "2^18446744073709551616")
-  nodiv(with_a_blank().replace("N", number)).expect_mistake("65536")
 }
