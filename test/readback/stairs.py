@@ -1,4 +1,4 @@
-"""Stand-ins for numbers, with which reports.py runs a printed line on every input at once.
+"""Stand-ins for numbers, with which recipe.py runs a printed line on every input at once.
 
 Staircases are compared by adding up their steps, which shares nothing with nodiv's use of corners.
 """
@@ -68,6 +68,9 @@ class Stairs:
         gap = other.offset * self.divisor - self.offset * other.divisor
         crossing = min(max(gap // drift, low - 1), high) if drift else high
         return all(self.total(*side) == other.total(*side) for side in [(low, crossing), (crossing + 1, high)])
+
+
+N = Stairs(1, 0)
 
 
 def as_stairs(value):
