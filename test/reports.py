@@ -3,7 +3,9 @@
 
 The proofs stop short of the printed text, so this runs each recipe just as it's printed, over its
 whole range, and works out each inequality, test case and counterexample again.
-This file chooses the requests, and readback/ reads and verifies their reports.
+
+Each test_ function here draws one kind of request, and says what has to come up among the reports.
+readback/ reads and verifies each report.
 """
 import math
 import random
@@ -15,6 +17,9 @@ from readback.stairs import check_against_every_input
 from readback.verify import MAGNITUDE_WARNING, Report, verify
 
 SIGNED = "--signed-product"
+WORDS = ["u8", "i10", "u32", "i64", "u64"]
+SIGNED_WORDS = ["i8", "i10", "i32", "i64"]
+PARTS = [(-70_000, 900), (13, 50_000), (-50_000, -13), (-40, 0), (-1, 1), (5, 5), (0, 0)]
 rng = random.Random(1)
 
 
@@ -30,6 +35,16 @@ def verified(request):
     return text
 
 
+def expect_steps(reports, steps):
+    for step in steps:
+        assert any(step in report for report in reports), step
+
+
+def expect_verdicts(reports, verdicts):
+    for verdict in verdicts:
+        assert any(verdict in report.splitlines()[0] for report in reports), verdict
+
+
 def find(rule, word, flags=""):
     least, most = limits(word)
     size = rng.choice([12, math.isqrt(most), most])
@@ -42,6 +57,28 @@ def find_in_part_of_word(rule, low, high, flags=""):
     """An even denominator gives ties, and the range needn't have zero or both signs."""
     fraction = Fraction(rng.choice([1, 7, 11]), rng.choice([6, 10, 12]))
     return Request("find", fraction, rule, low, high, "i32", flags=flags)
+
+
+def test_find():
+    requests = [find(rule, word) for rule in RULES for word in WORDS * 4 + ["i128", "i256", "i1024"]]
+    requests += [find_in_part_of_word(rule, low, high) for rule in RULES for low, high in PARTS]
+
+    # This one takes three words, with ties.
+    requests.append(Request("find", Fraction(11, 14), "half-even", 0, 2**64 - 1, "u64"))
+
+    reports = [verified(request) for request in requests]
+    expect_steps(reports, [" t: ", "high: ", "= t & ", "| (low &", "if x < 0 else 0", "For n = -x", "|answer| // 2"])
+
+
+def test_find_with_signed_product():
+    requests = [find(rule, word, SIGNED) for rule in RULES for word in SIGNED_WORDS * 3 + ["i128", "i1024"]]
+    requests += [find_in_part_of_word(rule, low, high, SIGNED) for rule in RULES for low, high in PARTS]
+
+    # This one takes three words, with ties.
+    requests.append(Request("find", Fraction(13, 20), "half-even", -64, 63, "i7", flags=SIGNED))
+
+    reports = [verified(request) for request in requests]
+    expect_steps(reports, [" t: ", "high: ", "= t & ", "| (low &", "+ (1 if x < 0 else 0)", "|answer| // 2"])
 
 
 def check_near_miss(rule, word):
@@ -73,6 +110,21 @@ def check_every_step(word, product_words):
     return Request("check", whole + part, "half-even", low, high, word, constants)
 
 
+def test_check():
+    requests = [check_near_miss(rule, word) for rule in RULES for word in WORDS * 4]
+    requests += [check_every_step(word, product_words) for product_words in (1, 2, 3) for word in WORDS * 3]
+
+    # At x = 255, this product is exactly 2^24.
+    too_much = {"multiplier": 2**16 - 1, "shift": 16, "addend": 2**16 + 255, "product-words": 3}
+    requests.append(Request("check", Fraction(1), "floor", 255, 255, "u8", too_much))
+
+    reports = [verified(request) for request in requests]
+    expect_verdicts(
+        reports, ["Accepted", "the recipe gives", "the product is", "y is", "the result is", "overflows u24"]
+    )
+    expect_verdicts([report for report in reports if MAGNITUDE_WARNING in report], ["Accepted", "Rejected"])
+
+
 def check_signed_product(rule, word, product_words):
     """Constants that fit the machine and are nearly right, on a range that runs up to an overflow or past it."""
     bits = int(word[1:])
@@ -91,6 +143,20 @@ def check_signed_product(rule, word, product_words):
     low, high = (limit >> rng.randrange(bits) for limit in limits(word))
     flags = rng.choice([SIGNED, SIGNED, f"{SIGNED} --sign-step"])
     return Request("check", whole + part, rule, low, high, word, constants, flags)
+
+
+def test_check_with_signed_product():
+    requests = [check_signed_product(rule, word, n) for rule in RULES for word in SIGNED_WORDS for n in (1, 2, 3)]
+
+    # At x = -43, these give the right answer, but 3x overflows on the way. Without an addend or a sign step, y does.
+    for multiplier, whole, addend, flags in [(3, 0, 1, ""), (0, 3, 1, ""), (1, 2, 0, "--sign-step"), (0, 3, 0, "")]:
+        constants = {"multiplier": multiplier, "whole": whole, "addend": addend, "shift": 0, "product-words": 1}
+        requests.append(Request("check", Fraction(299, 100), "ceiling", -43, -1, "i8", constants, f"{SIGNED} {flags}"))
+
+    reports = [verified(request) for request in requests]
+    expect_verdicts(
+        reports, ["Accepted", "the recipe gives", ", the product is", "part of the product", ", y is", "part of y"]
+    )
 
 
 def check_bias(rule, word, product_words):
@@ -112,53 +178,24 @@ def check_bias(rule, word, product_words):
     return Request("check", whole + Fraction(1, divisor), rule, low, high, word, constants)
 
 
+def test_check_with_bias():
+    adding_rules = ["ceiling", "away-from-zero", "half-away", "half-even"]
+    requests = [check_bias(rule, word, n) for rule in adding_rules for word in WORDS * 2 for n in (1, 2, 3)]
+
+    # In a signed word, only a bias of half the word or more overflows b. This one does past 55 either way.
+    for low, high in [(-55, 55), (-56, 0), (0, 56)]:
+        constants = {"multiplier": 1, "shift": 9, "bias": 200, "addend": 0, "product-words": 2}
+        requests.append(Request("check", Fraction(1, 1000), "toward-zero", low, high, "i8", constants))
+
+    reports = [verified(request) for request in requests]
+    expect_verdicts(reports, ["Accepted", "the recipe gives", "the product is", "y is", "b is"])
+
+
 check_against_every_input(random.Random(2))
-WORDS = ["u8", "i10", "u32", "i64", "u64"]
-found = [find(rule, word) for rule in RULES for word in WORDS * 4 + ["i128", "i256", "i1024"]]
-PARTS = [(-70_000, 900), (13, 50_000), (-50_000, -13), (-40, 0), (-1, 1), (5, 5), (0, 0)]
-found += [find_in_part_of_word(rule, low, high) for rule in RULES for low, high in PARTS]
-found.append(Request("find", Fraction(11, 14), "half-even", 0, 2**64 - 1, "u64"))  # Three words, with ties.
-checked = [check_near_miss(rule, word) for rule in RULES for word in WORDS * 4]
-checked += [check_every_step(word, product_words) for product_words in (1, 2, 3) for word in WORDS * 3]
 
-# At x = 255, this product is exactly 2^24.
-too_much = {"multiplier": 2**16 - 1, "shift": 16, "addend": 2**16 + 255, "product-words": 3}
-checked.append(Request("check", Fraction(1), "floor", 255, 255, "u8", too_much))
-
-SIGNED_WORDS = ["i8", "i10", "i32", "i64"]
-found_signed = [find(rule, word, SIGNED) for rule in RULES for word in SIGNED_WORDS * 3 + ["i128", "i1024"]]
-found_signed += [find_in_part_of_word(rule, low, high, SIGNED) for rule in RULES for low, high in PARTS]
-found_signed.append(Request("find", Fraction(13, 20), "half-even", -64, 63, "i7", flags=SIGNED))  # Three words, with ties.
-checked_signed = [check_signed_product(rule, word, n) for rule in RULES for word in SIGNED_WORDS for n in (1, 2, 3)]
-
-# At x = -43, these give the right answer, but 3x overflows on the way. Without an addend or a sign step, y does.
-for multiplier, whole, addend, flags in [(3, 0, 1, ""), (0, 3, 1, ""), (1, 2, 0, "--sign-step"), (0, 3, 0, "")]:
-    constants = {"multiplier": multiplier, "whole": whole, "addend": addend, "shift": 0, "product-words": 1}
-    checked_signed.append(Request("check", Fraction(299, 100), "ceiling", -43, -1, "i8", constants, f"{SIGNED} {flags}"))
-
-ADDING_RULES = ["ceiling", "away-from-zero", "half-away", "half-even"]
-checked_bias = [check_bias(rule, word, n) for rule in ADDING_RULES for word in WORDS * 2 for n in (1, 2, 3)]
-
-# In a signed word, only a bias of half the word or more overflows b. This one does past 55 either way.
-for low, high in [(-55, 55), (-56, 0), (0, 56)]:
-    constants = {"multiplier": 1, "shift": 9, "bias": 200, "addend": 0, "product-words": 2}
-    checked_bias.append(Request("check", Fraction(1, 1000), "toward-zero", low, high, "i8", constants))
-
-found, checked, found_signed, checked_signed, checked_bias = (
-    [verified(request) for request in requests]
-    for requests in (found, checked, found_signed, checked_signed, checked_bias)
-)
-
-# Each kind of step and of verdict has to have come up.
-for step in [" t: ", "high: ", "= t & ", "| (low &", "if x < 0 else 0", "For n = -x", "|answer| // 2"]:
-    assert any(step in each for each in found), step
-for verdict in ["Accepted", "the recipe gives", "the product is", "y is", "the result is", "overflows u24"]:
-    assert any(verdict in each.splitlines()[0] for each in checked), verdict
-for verdict in ["Accepted", "Rejected"]:
-    assert any(each.startswith(verdict) and MAGNITUDE_WARNING in each for each in checked), verdict
-for step in [" t: ", "high: ", "= t & ", "| (low &", "+ (1 if x < 0 else 0)", "|answer| // 2"]:
-    assert any(step in each for each in found_signed), step
-for verdict in ["Accepted", "the recipe gives", ", the product is", "part of the product", ", y is", "part of y"]:
-    assert any(verdict in each.splitlines()[0] for each in checked_signed), verdict
-for verdict in ["Accepted", "the recipe gives", "the product is", "y is", "b is"]:
-    assert any(verdict in each.splitlines()[0] for each in checked_bias), verdict
+# These share one generator, so their order decides which requests are drawn.
+test_find()
+test_check()
+test_find_with_signed_product()
+test_check_with_signed_product()
+test_check_with_bias()
