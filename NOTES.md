@@ -17,8 +17,6 @@ None.
 8. No value on my command line is dropped in favor of a later one.
 
 ## Other rules
-- A range includes both ends. The input and the answer have the same type, which is signed if
-  `--from` is negative, or `--signed` or `--signed-product` is given.
 - A fraction can't be negative. It needs its slash, since a bare 10 could mean either a factor or a
   divisor.
 - The message for any unreadable number in the range, the fraction or the constants gives the limit

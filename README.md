@@ -1,20 +1,17 @@
 # nodiv
 
-Finds multiply-and-shift replacements for scaling integers by a fixed fraction, with a proof of the
-input range over which each is exact. It also proves or disproves constants of your own.
+Division is slow, so code that scales an integer by a fixed fraction, such as a conversion of clock
+ticks, often multiplies and shifts instead. Constants that are slightly off give the right answer for
+most inputs, and a wrong one for a few. nodiv finds constants that are right for every input in your
+range, and proves that they are. It can also prove or disprove constants of your own.
 
-Build it with `stet build`, which needs Go and a C compiler. That writes tmp/main, and the folder
-main.foreign that has to stay beside it.
+## Getting started
 
-## The command line
+Run `stet build`, which needs Go and a C compiler. It writes the program to tmp/main, and the folder
+main.foreign, which has to stay beside it. If you rename the program, rename that folder to match:
+a program called nodiv needs nodiv.foreign.
 
-Numbers may be written as `1_000`, `0xff`, `10^9` or `2^32-1`. The exponent in `2^N` or `10^N` can be
-at most 65536, which is also the most bits that a word can have.
-
-Giving an option that takes a value twice is a mistake, even with the same value. Repeating one that
-takes no value is harmless.
-
-## Finding a recipe
+This asks how to divide any unsigned 32-bit integer by ten, rounding down:
 
     $ tmp/main find 1/10 --to 2^32-1 --round floor --word 32
     Accepted: x * 1/10, rounded toward minus infinity
@@ -57,17 +54,68 @@ takes no value is harmless.
       4294967294  429496729
       4294967295  429496729
 
-It handles any fraction, negative inputs and seven rounding rules, which `--help` lists:
+The report gives its verdict first. Then comes the *recipe*, which is the code to copy, in Python's
+syntax with a type for each variable. The error bounds show why its answers are exact, and the size
+bounds show why nothing overflows. The test cases are for trying your own copy of it.
+
+## What a recipe is made of
+
+The *word* is the integer type of the input x and of the answer, such as u32 above. Unless you ask
+for a signed product (see below), every recipe has this form, without the steps that do nothing:
+
+    b = |x| + bias
+    t = b * multiplier + (negative-addend if x < 0 else addend)
+    y = |x| * whole + (t >> shift)
+    if t % 2^shift < tie: y -= y & 1
+    return -y if x < 0 else y
+
+- The *multiplier* and the *shift* do the scaling, since multiplier / 2^shift is close to the
+  fraction.
+- The *product* is t. It may take one word, two (a widening multiplication) or three (a pair of them).
+- An *addend* is added before the shift, to round the right way. Negative inputs may have their own.
+- The *whole part* is multiplied separately, which keeps the product small. For 125/3, it can be 41,
+  which leaves 2/3 to the multiplier.
+- The *tie step* is the line that rounds y down to an even number.
+- A *bias* is added before the multiplication.
+
+## The command line
+
+Both commands, `find` and `check`, take a fraction and these options:
+- `--from` and `--to` give the range of inputs, which includes both ends. It starts at 0 by default.
+- `--round` names one of seven rounding rules, which `--help` lists.
+- `--word` gives the number of bits in the word, from 1 to 65536. The word is signed if `--from` is
+  negative, or if you pass `--signed` or `--signed-product`.
+- `--product-words` says how many words the product may take. It's 3 by default for `find`, and 1 for
+  `check`.
+
+Numbers may be written as `1_000`, `0xff`, `10^9` or `2^32-1`. The exponent in `2^N` or `10^N` can be
+at most 65536. That reaches the end of the longest word, and keeps a slip from filling the memory.
+
+Giving an option that takes a value twice is a mistake, even with the same value. Repeating one that
+takes no value is harmless.
+
+## Exit codes
+
+| Code | What it means |
+|-|-|
+| 0 | The recipe was accepted. |
+| 1 | Your constants were rejected, or `find` has no recipe. |
+| 2 | The command line has a mistake, or main.foreign is missing. |
+| 3 | A recipe was neither proved nor disproved. |
+| 101 | The report couldn't be written, or one of the program's Go processes died, as it may if memory runs out. |
+
+## Finding a recipe
+
+`find` handles fractions above one, negative inputs and any of the rounding rules:
 
     tmp/main find 125/3 --to 2^58 --round floor --word 64
     tmp/main find 10^9/2893437001 --from -2^63 --to 2^63-1 --round toward-zero --word 64
     tmp/main find 255/1000 --to 1000 --round half-even --word 32 --product-words 1
 
-The product may take one word, two (a widening multiplication) or three (a pair of them), and
-`--product-words` limits that. Within the limit, `find` prefers no tie step (the line that rounds y
-down to even), then a narrower product, no whole part, fewer addends, no sign step (see below), a
-smaller shift, and last the least multiplier, tie and addends. So the first of these gives a plain
-`x * 0x1d6667 >> 21` in two words, and the second a tie step:
+Among the recipes that `--product-words` allows, `find` prefers no tie step, then a narrower product,
+no whole part, fewer addends, no sign step (see below), a smaller shift, and last the least
+multiplier, tie and addends. So the first of these gives a plain `x * 0x1d6667 >> 21` in two words,
+and the second a tie step:
 
     tmp/main find 441/480 --to 8300 --round floor --word 32
     tmp/main find 441/480 --to 8300 --round floor --word 32 --product-words 1
@@ -77,6 +125,9 @@ another. It finds none for `999/1000 --from -128 --to 1 --round floor --word 8 -
 though `check` accepts `--whole 1 --multiplier 0 --shift 1 --negative-addend 1 --tie 1`.
 
 ## Checking your own
+
+Give `check` your constants. If they're wrong, it shows a *counterexample*, which is an input at which
+they fail, and how far they can be trusted:
 
     $ tmp/main check 1/10 --to 65535 --round floor --word 32 --multiplier 205 --shift 11
     Rejected: at x = 65529, the recipe gives 6559, but the answer is 6552.
@@ -89,19 +140,15 @@ though `check` accepts `--whole 1 --multiplier 0 --shift 1 --negative-addend 1 -
           y: u32 = t >> 11
           return y
 
-`check` takes the product to be one word unless you pass `--product-words`. It has an option for each
-constant in the general recipe:
+`check` has an option for each constant: `--multiplier`, `--shift`, `--addend`, `--negative-addend`,
+`--whole`, `--tie` and `--bias`. It takes the product to be one word unless you pass
+`--product-words`.
 
-    b = |x| + bias
-    t = b * multiplier + (negative-addend if x < 0 else addend)
-    y = |x| * whole + (t >> shift)
-    if t % 2^shift < tie: y -= y & 1
-    return -y if x < 0 else y
-
-The verdict is about that recipe, in which b, t and y are unsigned even if x is signed. It says
-nothing of code that shifts a negative product, or keeps the product in a signed type. To check such
-code, use `--signed-product`, and `--sign-step` if it adds one for a negative x. In a signed word
-without that option, `check` ends its verdict on any recipe that it shows with this line:
+The verdict is about the recipe that it prints, in which b, t and y are unsigned even if x is signed.
+It says nothing of code that shifts a negative product, or keeps the product in a signed type. To
+check such code, use `--signed-product`, and `--sign-step` if it adds one for a negative x. In a
+signed word without `--signed-product`, `check` ends its verdict on any recipe that it shows with
+this line:
 
     This verdict is for code that works on |x|. If yours works on x itself, pass --signed-product.
 
@@ -119,10 +166,6 @@ says so when the multiplier, the whole part or the bias doesn't fit in a word. F
 constants are accepted for every 32-bit x with `--word 32 --product-words 3`, but that verdict is for
 a pair of widening multiplications.
 
-The exit code is 0 for an accepted recipe, 1 for a rejected one or none, 2 for a mistake in the
-command line or a missing main.foreign, 3 if a recipe was neither proved nor disproved, and 101 if
-the report couldn't be written.
-
 ## Checking code that adds before it multiplies
 
 For code such as `((x + 127) * 0x8081) >> 23`, pass what's added first as `--bias`:
@@ -139,7 +182,7 @@ For code such as `((x + 127) * 0x8081) >> 23`, pass what's added first as `--bia
 The bias is 0 by default, and then there's no line for `b`. It's never negative, and has to fit in a
 word. In a signed word it's added to `n`, the magnitude of x. Any addends are still added after the
 multiplication, and the whole part still multiplies x or `n`. `find` doesn't take the option, and
-with `--signed-product` it has to be 0.
+with `--signed-product` any bias but 0 is a mistake in the command line.
 
 A bias comes to adding `bias * multiplier` to both addends. Apart from the recipe's lines, the report
 is the one for those larger addends, with two exceptions:
@@ -149,7 +192,7 @@ is the one for those larger addends, with two exceptions:
 - **The limits on constants are for those that you gave.** So a bias that's too much for the product
   gets a counterexample, where the larger addend would be said not to fit.
 
-For example:
+In this example, only `b` overflows:
 
     $ tmp/main check 1/10 --to 255 --round floor --word 8 --multiplier 51 --shift 9 --bias 1 \
         --product-words 2
@@ -169,7 +212,8 @@ magnitude of x, so it has no sign to restore:
     return y
 
 Shifts round toward minus infinity, and `%` is never negative. The last term of y is the sign step,
-which is optional. `check` includes it if you pass `--sign-step`, which needs `--signed-product`.
+which is optional. `check` includes it if you pass `--sign-step`, which is a mistake in the command
+line without `--signed-product`.
 
     $ tmp/main find 1/1000 --from -2^63 --to 2^63-1 --round toward-zero --word 64 --signed-product
     ...
@@ -203,6 +247,14 @@ sign step. That's because:
   the inputs where `t % 2^shift < tie`.
 - The sign step takes one from the magnitude, which is 2^shift before the shift.
 
+## Time and memory
+
+Times vary with the machine, so these are only a guide. A run takes about a second at most for words
+and fractions of up to 2,048 bits, or for a short fraction in any word, though the longest words can
+take a few seconds. A 16,384-bit fraction takes about 20 seconds, or up to 100 with both signs and
+ties to even. The longest fractions need a lot of memory too: one of 65,535 bits took 18 minutes and
+4.2 GB.
+
 ## How it works
 
 A line that's rounded down makes a staircase, and over any range, four corners pin that staircase
@@ -212,11 +264,6 @@ a recipe are such lines, one for each sign of x, or two with ties to even.
 Go's math/big locates the corners and a recipe's first failures (src/corners), and solves the bounds
 on error and size at the corners for the constants (src/search). Neither is trusted: src/bounds.stet
 and src/verdict.stet check what they say on every run.
-
-A run takes about a second at most for words and fractions of up to 2,048 bits, or for a short
-fraction in any word, though the longest words can take a few seconds. A 16,384-bit fraction takes
-about 20 seconds, or up to 100 with both signs and ties to even, and a 65,536-bit one can take over
-five minutes.
 
 ## What's proved
 
@@ -268,24 +315,27 @@ undecided recipe isn't reported as a failure.
 
 ## What's only tested
 
-- **Turning a report into text:** its wording, putting each number in its place, and printing every
-  line and row. test/reports.py reads over 600 reports back, and works out their headings,
-  sections, spans, corners, sizes, test cases and counterexamples again with Python's numbers. It
-  decides each printed recipe and inequality over the whole of its range, by a method that uses no
-  corners.
-- **Reading the command line,** refusing its mistakes, and which rule each `--round` name stands
-  for.
-- **That there's a result:** that a verdict is always reached, that a widest range is shown, and
-  that `find` succeeds whenever the answers fit the word and it may use three words. Small cases are
-  compared with a model that tries every input, and test/speed.sh times long words.
-- **That `find` misses no recipe that it should prefer,** apart from those with a whole part that it
+These things are tested, and not proved:
+- **A report's text has the right wording,** each number in its place, and every line and row.
+  test/reports.py reads over 600 reports back, and works out their headings, sections, spans,
+  corners, sizes, test cases and counterexamples again with Python's numbers. It decides each printed
+  recipe and inequality over the whole of its range, by a method that uses no corners. The reports in
+  test/transcripts are compared word for word.
+- **The command line is read correctly.** Its mistakes are refused, and each `--round` name stands
+  for the right rule.
+- **There's a result.** A verdict is always reached, a widest range is shown, and `find` succeeds
+  whenever the answers fit the word and it may use three words. Small cases are compared with a model
+  that tries every input, and test/speed.sh times long words.
+- **`find` misses no recipe that it should prefer,** apart from those with a whole part that it
   doesn't try, and so takes a tie step or a third word only when it has to. For words of up to 7
   bits, it's compared at each `--product-words` with a search of every width, shift, whole part and
   multiplier, and each kind of two-word recipe has a case. In 16-, 32- and 64-bit words, it's only
   compared with its own recipes for other words. With `--signed-product`, its recipe is compared,
   constant for constant, with the first in a search of every recipe that has no whole part or the
   fraction's own, for words of up to 7 bits.
-- **That a bias gives the report of the larger addends,** and that `--bias 0` changes no report.
-- **Which reason is given** for constants that don't fit the machine, which value is named when
-  several overflow, and which hint is shown. For drawn code that works in one wider type, the hints
-  are followed, and the verdict is compared with running that code on every input.
+- **A bias gives the report of the larger addends,** and `--bias 0` changes no report.
+- **A rejection gives the right reason and hint** for constants that don't fit the machine, and
+  names the right value when several overflow. For random code that works in one wider type, the
+  hints are followed, and the verdict is compared with running that code on every input.
+
+To check all of this again, run `stet prove --thorough` and `stet test --thorough --scripts`.
